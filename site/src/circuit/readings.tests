@@ -1,0 +1,53 @@
+import ./faults
+import ./setup { all_off, all_on }
+
+fn look(fault: Fault, setup: Setup) -> Outcome { outcome_of(fault, Check { setup, method: :look }) }
+
+fn measure(fault: Fault, setup: Setup, mode: Mode, red: Point, black: Point) -> Outcome {
+  outcome_of(fault, Check { setup, method: :meter(mode, red, black) })
+}
+
+test "the lamps show the classic symptoms" {
+  expect look(:broken(:yellow_rear), all_on) == :lamps([:bright, :bright, :bright, :dark])
+  expect look(:broken(:brown_front), all_on) == :lamps([:bright, :dark, :dark, :bright])
+  expect look(:corroded(:right_bolt), all_on) == :lamps([:dim, :dim, :bright, :bright])
+  expect look(:corroded(:strap), all_on) == :lamps([:dim, :dim, :dim, :dim])
+  expect look(:broken(:left_bolt), all_off.flipping(:left_turn))
+    == :lamps([:dark, :dim, :dim, :dark])
+  expect look(:shorted(:brown_harness), all_on) == :fuse_blew
+}
+
+test "every fault leaves some lamp dim or dead" {
+  for fault in faults.all() {
+    expect Bulb.all.any(bulb => look(fault, all_on).glow(bulb) != :bright)
+  }
+}
+
+test "the ohmmeter needs the power off" {
+  fault = Fault.broken(:yellow_rear)
+  expect measure(fault, all_on, :ohms, :junction_left, :left_turn_harness) == :powered
+  expect measure(fault, all_off, :ohms, :junction_left, :left_turn_harness) == :open
+  expect measure(fault, all_off, :ohms, :plug_left, :junction_left) == :deciohms(0)
+  expect measure(fault, all_off, :ohms, :left_turn_contact, :left_shell) == :deciohms(60)
+}
+
+test "readings agree to within half a volt or one ohm" {
+  expect agree(:centivolts(1260), :centivolts(1210))
+  expect not agree(:centivolts(1209), :centivolts(1260))
+  expect agree(:deciohms(0), :deciohms(10))
+  expect not agree(:deciohms(11), :deciohms(0))
+  expect not agree(:deciohms(0), :open)
+}
+
+test "swapping the probes negates a voltage and leaves a resistance" (
+  fault: Fault,
+  setup: Setup,
+  a: Point,
+  b: Point,
+) {
+  expect agree(measure(fault, setup, :ohms, a, b), measure(fault, setup, :ohms, b, a))
+  if measure(fault, setup, :volts, a, b) is :centivolts(forward) {
+    expect forward.abs() <= 1260
+    expect measure(fault, setup, :volts, b, a) == :centivolts(-forward)
+  }
+}
