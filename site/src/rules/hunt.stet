@@ -1,0 +1,95 @@
+// One search for one hidden fault. The fault is private to this file, which lets it out only
+// through readings until the hunt is over.
+import ../circuit/faults { Fault }
+import ../circuit/readings { Check, Method, Mode, Outcome, Reading, fits, outcome_of }
+import ../circuit/setup { Setup, all_on }
+import ../circuit/wiring { Point }
+import ./notebook { Notebook }
+
+pub type Move =
+  | arrange(Setup)
+  | measure(mode: Mode, red: Point, black: Point)
+  | accuse(Fault)
+  | give_up
+
+// A right answer is `proved` if it was the only suspect left, and `lucky` if it wasn't.
+pub type Verdict = proved | lucky | wrong(accused: Fault) | gave_up
+pub data Ending { fault: Fault, verdict: Verdict }
+
+pub type Hunt {
+  fault: Fault,
+  verdict: Verdict?,
+  pub readonly setup: Setup,
+  pub readonly notebook: Notebook,
+}
+  // Every reading comes from the same circuit and the same hidden fault.
+  claim every entry in @notebook.entries {
+    entry.reading.outcome == outcome_of(@fault, entry.reading.check)
+  }
+  // The true fault is never crossed off.
+  claim @notebook.suspects.has(@fault)
+  claim every entry in @notebook.entries { not entry.crossed_off.has(@fault) }
+
+// A trailer arrives with everything switched on, so the first entry is the customer's complaint.
+pub fn Hunt.new(fault: Fault) -> Hunt {
+  claim result.fault == fault
+
+  var hunt = Hunt { fault, verdict: none, setup: all_on, notebook: Notebook() }
+  hunt.arrange(all_on)
+  hunt
+}
+
+pub fn Hunt.play(edit self, move: Move) {
+  claim @fault == old @fault
+  claim if old @verdict is not none { identical(self, old self) }
+
+  if @verdict is not none { return }
+  match move {
+    :arrange(setup) => @arrange(setup)
+    :measure(mode, red, black) => @write_down(@observe(:meter(mode, red, black)))
+    :accuse(accused) => @verdict = @judge(accused)
+    :give_up => @verdict = :gave_up
+  }
+}
+
+// How the lamps look now.
+pub fn Hunt.lamps(self) -> Outcome { @observe(:look).outcome }
+
+pub fn Hunt.ending(self) -> Ending? {
+  claim (result is none) == (@verdict is none)
+
+  Ending { fault: @fault, verdict: try @verdict }
+}
+
+// The trainee sees the lamps after every change. That's written down if it tells him something
+// new, or if it costs a fuse.
+fn Hunt.arrange(edit self, setup: Setup) {
+  @setup = setup
+  seen = @observe(:look)
+  if seen.outcome == :fuse_blew {
+    @write_down(seen)
+    @setup.is_fuse_blown = true
+  } else if @notebook.suspects.any(suspect => not fits(suspect, seen)) {
+    @write_down(seen)
+  }
+}
+
+fn Hunt.observe(self, method: Method) -> Reading {
+  check = Check { setup: @setup, method }
+  Reading { check, outcome: outcome_of(@fault, check) }
+}
+
+// A check that's repeated shows what it did before, so it isn't written down again.
+fn Hunt.write_down(edit self, reading: Reading) {
+  proved require reading.outcome == outcome_of(@fault, reading.check)
+
+  if @notebook.recall(reading.check) is none { @notebook.add(reading) }
+}
+
+fn Hunt.judge(self, accused: Fault) -> Verdict {
+  claim (result is :wrong(_)) == (accused != @fault)
+  claim (result == :proved) == every suspect in @notebook.suspects { suspect == accused }
+
+  if accused != @fault { return :wrong(accused) }
+  if @notebook.suspects.all(suspect => suspect == accused) { :proved } else { :lucky }
+}

@@ -1,0 +1,51 @@
+// All that the trainee knows: the readings so far, and the suspects that they leave. The hidden
+// fault isn't in here, so nothing that's worked out from a notebook can give it away.
+import ../circuit/faults { Fault }
+import ../circuit/readings { Check, Outcome, Reading, fits }
+
+// A reading, with the suspects that it crossed off and those that were left after it.
+pub data Entry { reading: Reading, crossed_off: List<Fault>, left: List<Fault> }
+
+pub type Notebook { pub readonly entries: List<Entry>, pub readonly suspects: List<Fault> }
+  // A fault is a suspect exactly as long as it fits every reading.
+  claim every fault: Fault {
+    @suspects.has(fault) == every entry in @entries { fits(fault, entry.reading) }
+  }
+  // The same was true after each reading.
+  claim every step in 0..@entries.size {
+    every fault: Fault {
+      @entries[step].left.has(fault) == fits_first(step + 1, @entries, fault)
+    }
+  }
+  // Each fault is crossed off by the first reading that it contradicts, and by no other.
+  claim every step in 0..@entries.size {
+    every fault: Fault {
+      @entries[step].crossed_off.has(fault)
+        == (fits_first(step, @entries, fault) and not fits(fault, @entries[step].reading))
+    }
+  }
+
+spec fn fits_first(count: Int, entries: [Entry], fault: Fault) -> Bool {
+  every step in 0..count { fits(fault, entries[step].reading) }
+}
+
+pub fn Notebook.new() -> Notebook { Notebook { entries: [], suspects: faults.all() } }
+
+pub fn Notebook.add(edit self, reading: Reading) {
+  claim @entries.size == old @entries.size + 1
+  claim every step in 0..old @entries.size { identical(@entries[step], (old @entries)[step]) }
+  claim identical(@entries[@entries.size - 1].reading, reading)
+
+  crossed_off = @suspects.filter(fault => not fits(fault, reading))
+  left = @suspects.filter(fault => fits(fault, reading))
+  @entries.push(Entry { reading, crossed_off, left })
+  @suspects = left
+}
+
+// What a check showed, if it's been made.
+pub fn Notebook.recall(self, check: Check) -> Outcome? {
+  entry = try @entries.first_where(entry => entry.reading.check == check)
+  entry.reading.outcome
+}
+
+pub fn Entry.has_narrowed(self) -> Bool { not @crossed_off.is_empty() }
