@@ -4,6 +4,7 @@ import ../circuit/faults { Fault }
 import ../circuit/readings { Check, Method, Mode, Outcome, Reading, fits, outcome_of }
 import ../circuit/setup { Setup, all_on }
 import ../circuit/wiring { Point }
+import ./coach { Hint }
 import ./notebook { Notebook }
 
 pub type Move =
@@ -59,6 +60,26 @@ pub fn Hunt.ending(self) -> Ending? {
   claim (result is none) == (@verdict is none)
 
   Ending { fault: @fault, verdict: try @verdict }
+}
+
+pub fn Hunt.hint(self) -> Hint? { coach.best_hint(@notebook.suspects, @setup) }
+
+// Hints use only what the trainee could know: two hunts that look the same to him get the same
+// hint, whatever their faults are.
+pub proof fn hints_ignore_the_fault(one: Hunt, other: Hunt) {
+  require identical(one.notebook, other.notebook) and identical(one.setup, other.setup)
+  claim identical(one.hint(), other.hint())
+}
+
+// The notebook of someone who follows every hint.
+pub fn coached(fault: Fault) -> Notebook {
+  var hunt = Hunt(fault)
+  while hunt.hint() is some(hint) {
+    hunt.play(:arrange(hint.check.setup))
+    if hint.check.method is :meter(mode, red, black) { hunt.play(:measure(mode, red, black)) }
+  }
+
+  hunt.notebook
 }
 
 // The trainee sees the lamps after every change. That's written down if it tells him something

@@ -1,0 +1,88 @@
+// Chooses a good check to make next. The coach is given the suspects and the setup, both of which
+// the trainee could know, and never the hidden fault.
+import ../circuit/faults { Fault }
+import ../circuit/readings { Check, Method, Outcome, agree, outcome_of }
+import ../circuit/setup { Setup, all_off, all_on }
+import ../circuit/wiring { Connector, Switch }
+
+// `most_left` is how many suspects the check leaves at worst. `total_left` adds up what it would
+// leave for each suspect, which breaks ties in favor of the best average.
+pub data Hint { check: Check, most_left: Int, total_left: Int }
+
+// One thing that a check might show, and how many suspects that would leave.
+pub data Branch { outcome: Outcome, left: Int }
+
+pub fn best_hint(suspects: [Fault], setup: Setup) -> Hint? {
+  claim if result is some(hint) { is_sound(hint, suspects) }
+
+  hints = checks_to_try(suspects, setup).filter_map(check => weigh(check, suspects))
+  hints.min_by(hint => (hint.most_left, hint.total_left))
+}
+
+// Whichever suspect is the true fault, the hint crosses something off and doesn't blow the fuse.
+spec fn is_sound(hint: Hint, suspects: [Fault]) -> Bool {
+  every truth in suspects {
+    shown = outcome_of(truth, hint.check)
+    left = suspects.count(suspect => agree(outcome_of(suspect, hint.check), shown))
+    shown != :fuse_blew and left <= hint.most_left < suspects.size
+  }
+}
+
+pub fn branches(check: Check, suspects: [Fault]) -> List<Branch> {
+  outcomes = suspects.map(suspect => outcome_of(suspect, check))
+  var found = List<Branch>()
+  for outcome in outcomes {
+    if found.any(branch => agree(branch.outcome, outcome)) { continue }
+    found.push(Branch { outcome, left: outcomes.count(other => agree(other, outcome)) })
+  }
+
+  found
+}
+
+// This is none for a check that might blow the fuse, or might tell nothing.
+fn weigh(check: Check, suspects: [Fault]) -> Hint? {
+  claim if result is some(hint) { is_sound(hint, suspects) }
+
+  outcomes = suspects.map(suspect => outcome_of(suspect, check))
+  if outcomes.has(:fuse_blew) { return none }
+  lefts = outcomes.map(shown => Int(outcomes.count(other => agree(other, shown))))
+  most_left = try lefts.max()
+  if most_left >= suspects.size { return none }
+  Hint { check, most_left, total_left: lefts.sum() }
+}
+
+// The checks that a mechanic would think of. The earliest wins a tie, so those that need no
+// switching or unplugging come first.
+fn checks_to_try(suspects: [Fault], current: Setup) -> List<Check> {
+  var checks = List<Check>()
+  methods = Set.of([Method.look] + suspects.flat_map(methods_for))
+  for setup in Set.of([current] + usual_setups()) {
+    is_powered = not setup.is_fuse_blown and setup.switches_on.has(true)
+    for method in methods {
+      if is_powered and method is :meter(:ohms, _, _) { continue }
+      checks.push(Check { setup, method })
+    }
+  }
+
+  checks
+}
+
+fn usual_setups() -> List<Setup> {
+  [all_on, all_off]
+    + Switch.all.map(switch => all_off.flipping(switch))
+    + Connector.all.map(connector => all_off.toggling(connector))
+}
+
+fn methods_for(suspect: Fault) -> List<Method> {
+  part = match suspect {
+    :broken(part) => part
+    :corroded(ground) => ground.part
+    :shorted(run) => return [:meter(:ohms, run.point, :frame)]
+  }
+
+  [
+    :meter(:volts, part.from, :battery_minus),
+    :meter(:volts, part.to, :battery_minus),
+    :meter(:ohms, part.from, part.to),
+  ]
+}

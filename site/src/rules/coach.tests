@@ -1,0 +1,54 @@
+import ../circuit/faults
+import ./hunt { Hunt }
+
+test "the first hint for a dead turn lamp is halfway along its wire" {
+  suspects = Hunt(:broken(:left_switch)).notebook.suspects
+  hint = best_hint(suspects, all_on) else panic("there's no hint")
+  expect hint.check
+    == Check { setup: all_on, method: :meter(:volts, :junction_left, :battery_minus) }
+  expect hint.most_left == 4
+  expect branches(hint.check, suspects).map(branch => branch.left) == [3, 4]
+}
+
+test "there's no hint once one suspect is left" {
+  expect best_hint([:broken(:strap)], all_on) is none
+  expect best_hint([], all_on) is none
+}
+
+test "following the hints finds every fault within three checks" {
+  for fault in faults.all() {
+    notebook = hunt.coached(fault)
+    expect notebook.suspects == [fault]
+    expect notebook.entries.size <= 1 + 3
+  }
+}
+
+// The complaint is always the first reading, so any list of suspects is part of one of these.
+fn groups_by_complaint() -> Set<List<Fault>> {
+  Set.of(faults.all().map(fault => Hunt(fault).notebook.suspects))
+}
+
+test "every list of two or more suspects has a hint, whose branches foretell what's left" {
+  set_time_limit(120s)
+  for group in groups_by_complaint() {
+    for subset in 0..1 << group.size {
+      var suspects = List<Fault>()
+      for i, fault in group {
+        if (subset >> i) & 1 == 1 { suspects.push(fault) }
+      }
+
+      if suspects.size >= 2 { expect_true_branches(suspects) }
+    }
+  }
+}
+
+fn expect_true_branches(suspects: [Fault]) {
+  hint = best_hint(suspects, all_on) else panic("there's no hint")
+  foretold = branches(hint.check, suspects)
+  for truth in suspects {
+    shown = outcome_of(truth, hint.check)
+    left = suspects.count(suspect => agree(outcome_of(suspect, hint.check), shown))
+    expect foretold.filter(branch => agree(branch.outcome, shown)).map(branch => branch.left)
+      == [left]
+  }
+}
