@@ -93,7 +93,7 @@ pub table Switch | label: Str   | part: Part {
 }
 
 pub table Connector | label: Str {
-  trailer           | "Trailer plug"
+  trailer           | "Trailer"
   right_lamp        | "Right lamp"
   left_lamp         | "Left lamp"
 }

@@ -1,0 +1,13 @@
+import test_tabs { BrowserTab, css }
+
+// How the four bulbs are drawn, from the right turn bulb at the top to the left one at the bottom.
+pub fn lamps(tab: BrowserTab) -> Text {
+  var glows = List<Text>()
+  for bulb in ["Right turn", "Right tail", "Left tail", "Left turn"] {
+    for glow in ["dark", "dim", "bright"] {
+      if tab.count(css(".glow-{glow}[aria-label='{bulb} bulb: {glow}']")) == 1 { glows.push(glow) }
+    }
+  }
+
+  glows.join(" ")
+}
