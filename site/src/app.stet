@@ -1,6 +1,10 @@
 import icons { Icon }
+import widgets/tooltips
 import ./diagram/diagram { Diagram }
+import ./diagram/probes { Probes }
+import ./panels/multimeter { Multimeter }
 import ./state/game
+import ./state/meter
 
 view Page() {
   <div class="dark workshop">
@@ -12,7 +16,11 @@ view Page() {
         setup={game.current.setup}
         lamps={game.current.lamps()}
         on.arrange={game.play(:arrange(value))}
-      />
+      >
+        <Probes hookup={meter.hookup}/>
+      </Diagram>
+      <Multimeter hookup={meter.hookup} display={meter.display}/>
     </main>
+    <tooltips.Tooltips/>
   </div>
 }

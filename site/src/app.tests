@@ -1,5 +1,5 @@
-import test_tabs { open_tab }
-import ./page_helpers { lamps }
+import test_tabs { BrowserTab, css, open_tab }
+import ./page_helpers { display, lamps, probes }
 
 with test_tabs
 
@@ -14,4 +14,66 @@ test "the switches and connectors work the lamps" {
   expect lamps(tab) == "dark dark bright dark"
   tab.click("Trailer connector")
   expect lamps(tab) == "dark dark dark dark"
+}
+
+// The three bulbs that work draw 3.1 A, which drops 0.09 V across the 0.03 Ω before the switches.
+test "the red probe reads whichever point is clicked" {
+  tab = open_tab("/")
+  expect display(tab) == "- - -" and tab.is_disabled("Read")
+  tab.click("Junction, yellow")
+  expect display(tab) == "12.51 V"
+  expect probes(tab) == ["Junction, yellow", "Battery −"]
+  expect tab.attribute(css(".red .grip"), "transform") == "translate(620 350) rotate(30)"
+}
+
+test "the black probe is moved by picking it up, or by a right click" {
+  tab = open_tab("/")
+  tab.click(css(".lead-black"))
+  tab.click("Plug, yellow")
+  tab.click("Battery −")
+  expect display(tab) == "-12.51 V"
+  tab.right_click("Frame")
+  expect probes(tab) == ["Battery −", "Frame"] and display(tab) == "- - -"
+}
+
+test "the display never shows a reading from another setup" {
+  tab = open_tab("/")
+  tab.right_click("Left harness end, yellow")
+  tab.click("Junction, yellow")
+  tab.click("Ohms")
+  expect display(tab) == "- - -"
+  tab.click("Read")
+  expect display(tab) == "LIVE"
+  tab.click("Trailer connector")
+  expect display(tab) == "- - -"
+  tab.click("Read")
+  expect display(tab) == "OL"
+  tab.click("Trailer connector")
+  expect display(tab) == "LIVE"
+}
+
+// Takes the red probe from the floor, and holds its tip at this place on the diagram.
+fn carry_red_probe(tab: BrowserTab, x: F64, y: F64) {
+  tab.point_at(css("#diagram"), 260, 562)
+  tab.pointer_down()
+  tab.point_at(css("#diagram"), x - 30.0, y + 52.0)
+}
+
+test "a dragged probe lands on a point nearby, or else springs back" {
+  tab = open_tab("/")
+  carry_red_probe(tab, 450, 60)
+  tab.pointer_up()
+  expect probes(tab)[0] == "Not touching"
+  carry_red_probe(tab, 630, 360)
+  expect display(tab) == "- - -"
+  tab.pointer_up()
+  expect probes(tab)[0] == "Junction, yellow" and display(tab) == "12.51 V"
+}
+
+test "a drag that's interrupted takes no reading" {
+  tab = open_tab("/")
+  carry_red_probe(tab, 620, 350)
+  tab.fire_event(css(".red .grip"), "pointercancel")
+  tab.pointer_up()
+  expect probes(tab)[0] == "Not touching"
 }

@@ -11,3 +11,8 @@ pub fn lamps(tab: BrowserTab) -> Text {
 
   glows.join(" ")
 }
+
+pub fn display(tab: BrowserTab) -> Text { tab.texts(css(".digits"))[0] }
+
+// Where the meter says that the red and the black probe are.
+pub fn probes(tab: BrowserTab) -> List<Text> { tab.texts(css(".leads .place")) }

@@ -6,7 +6,13 @@ import ./layout
 import ./parts { BulbSymbol, ConnectorSymbol, FuseSymbol, SwitchSymbol, Wire }
 import ./scenery { Fittings, Scenery }
 
-pub view Diagram(setup: Setup, lamps: Outcome, is_disabled: Bool = false, on.arrange: Setup) {
+pub view Diagram(
+  setup: Setup,
+  lamps: Outcome,
+  is_disabled: Bool = false,
+  on.arrange: Setup,
+  children: view(),
+) {
   <div class="floor">
     <svg
       id="diagram"
@@ -22,6 +28,7 @@ pub view Diagram(setup: Setup, lamps: Outcome, is_disabled: Bool = false, on.arr
       <Fittings/>
       for bulb in Bulb.all { <BulbSymbol bulb={bulb} glow={lamps.glow(bulb)}/> }
       <Controls setup={setup} is_disabled={is_disabled} on.arrange={on.arrange(value)}/>
+      children()
     </svg>
   </div>
 }

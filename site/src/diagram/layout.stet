@@ -5,6 +5,8 @@ import ../circuit/wiring { Part, Point }
 pub const width = 1200.0
 pub const height = 640.0
 
+const probe_reach = 42.0
+
 pub data Spot { x: F64, y: F64 }
 
 pub fn spot(x: F64, y: F64) -> Spot { Spot { x, y } }
@@ -44,6 +46,12 @@ pub table spot_of(point: Point) -> Spot {
   :left_turn_contact  => spot(950, 530)
   :left_shell         => spot(1100, 495)
   :left_lug           => spot(1100, 380)
+}
+
+// The test point that a probe would land on, if it were let go here.
+pub fn point_near(tip: Spot) -> Point? {
+  nearest = try Point.all.min_by(point => distance(spot_of(point), tip))
+  if distance(spot_of(nearest), tip) <= probe_reach { nearest } else { none }
 }
 
 pub type Color = red | green | brown | yellow | white
@@ -94,3 +102,5 @@ fn bent_at(x: F64, from: Spot, to: Spot) -> List<Spot> {
 }
 
 fn halfway(a: Spot, b: Spot) -> Spot { spot((a.x + b.x) / 2.0, (a.y + b.y) / 2.0) }
+
+fn distance(a: Spot, b: Spot) -> F64 { (a.x - b.x).hypot(a.y - b.y) }

@@ -1,0 +1,98 @@
+// The test points, and the two probes that are clicked or dragged onto them.
+import page
+import ../circuit/wiring { Point }
+import ../state/meter { Hookup, Probe }
+import ./layout { Spot, spot, spot_of }
+import ./pressable { Pressable }
+
+const resting_place = spot(290, 510)
+
+// `from` is where the pointer went down in the window, and `tip` is in the diagram's units.
+data Drag { from: Spot, tip: Spot }
+
+pub view Probes(hookup: Hookup, is_disabled: Bool = false) {
+  <DraggableProbe probe={:black} point={hookup.black} is_disabled={is_disabled}/>
+  <DraggableProbe probe={:red} point={hookup.red} is_disabled={is_disabled}/>
+  for point in Point.all {
+    <TestPoint point={point} hookup={hookup} is_disabled={is_disabled}/>
+  }
+}
+
+view TestPoint(point: Point, hookup: Hookup, is_disabled: Bool) {
+  at = spot_of(point)
+
+  <Pressable
+    is_disabled={is_disabled}
+    aria-label={point.label}
+    data-tip={point.label}
+    transform="translate({at.x} {at.y})"
+    on.press={meter.touch(meter.in_hand, point)}
+    on.contextmenu.prevent={if not is_disabled { meter.touch(:black, point) }}
+  >
+    <circle class="reach" r="20"/>
+    <circle
+      class="pad"
+      class.red={hookup.red == point}
+      class.black={hookup.black == point}
+      r="8.5"
+    />
+  </Pressable>
+}
+
+view DraggableProbe(probe: Probe, point: Point?, is_disabled: Bool) {
+  var drag: Drag? = none
+  live home = point.map(spot_of) else resting_place
+  live tip = @drag?.tip else @home
+
+  fn grab(event: PointerEvent) {
+    if is_disabled or event.button != 0 { return }
+    @drag = Drag { from: spot(event.client_x, event.client_y), tip: @home }
+  }
+
+  fn follow(event: PointerEvent) {
+    from = @drag?.from else return
+    box = page.rect("#diagram") else return
+    scale = layout.width / box.width
+    (right, down) = (event.client_x - from.x, event.client_y - from.y)
+    @drag = Drag { from, tip: spot(@home.x + right * scale, @home.y + down * scale) }
+  }
+
+  // A probe that's let go away from any point springs back.
+  fn let_go() {
+    dropped = @drag.take() else return
+    if layout.point_near(dropped.tip) is some(target) { meter.touch(probe, target) }
+  }
+
+  <g
+    class="probe {probe.name}"
+    class.held={@drag is not none}
+    class.fixed={is_disabled}
+    aria-hidden="true"
+  >
+    <path class="lead" d={lead_path(probe, @tip)}/>
+    if @drag is not none and layout.point_near(@tip) is some(target) {
+      <circle class="landing" cx={spot_of(target).x} cy={spot_of(target).y} r="18"/>
+    }
+    <g
+      class="grip"
+      transform="translate({@tip.x} {@tip.y}) rotate(30)"
+      on.pointerdown={grab(event)}
+      on.pointermove={follow(event)}
+      on.pointerup={let_go()}
+      on.pointercancel={@drag = none}
+    >
+      <rect x="-15" y="20" width="30" height="66" fill="transparent"/>
+      <path class="needle" d="M0 0 V26"/>
+      <path class="body" d="M-4 22 h8 l2 10 h6 v5 h-5 v40 l-3 9 h-8 l-3 -9 v-40 h-5 v-5 h6 Z"/>
+    </g>
+  </g>
+}
+
+// A lead leaves the back of its probe, and sags to the meter's jack below the diagram.
+fn lead_path(probe: Probe, tip: Spot) -> Text {
+  jack_x = if probe == :black { 60.0 } else { 132.0 }
+  (x, y) = (tip.x - 43.0, tip.y + 74.0)
+  slack = 20.0 + (layout.height - y) * 0.6
+  bend = "{x - slack * 0.3} {y + slack} {jack_x} {layout.height - 30.0 - (x - jack_x).abs() * 0.12}"
+  "M{x} {y} C{bend} {jack_x} {layout.height + 4.0}"
+}
