@@ -1,10 +1,6 @@
 import icons { Icon }
 import widgets/tooltips
-import ./diagram/diagram { Diagram }
-import ./diagram/probes { Probes }
-import ./panels/multimeter { Multimeter }
-import ./state/game
-import ./state/meter
+import ./hunt_screen { HuntScreen }
 
 view Page() {
   <div class="dark workshop">
@@ -12,14 +8,7 @@ view Page() {
       <h1><Icon name={icons.zap}/>"Multimeter Fault Hunt"</h1>
     </header>
     <main>
-      <Diagram
-        setup={game.current.setup}
-        lamps={game.current.lamps()}
-        on.arrange={game.play(:arrange(value))}
-      >
-        <Probes hookup={meter.hookup}/>
-      </Diagram>
-      <Multimeter hookup={meter.hookup} display={meter.display}/>
+      <HuntScreen/>
     </main>
     <tooltips.Tooltips/>
   </div>

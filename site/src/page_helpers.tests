@@ -1,4 +1,5 @@
 import test_tabs { BrowserTab, css }
+import ./circuit/faults
 
 // How the four bulbs are drawn, from the right turn bulb at the top to the left one at the bottom.
 pub fn lamps(tab: BrowserTab) -> Text {
@@ -16,3 +17,9 @@ pub fn display(tab: BrowserTab) -> Text { tab.texts(css(".digits"))[0] }
 
 // Where the meter says that the red and the black probe are.
 pub fn probes(tab: BrowserTab) -> List<Text> { tab.texts(css(".leads .place")) }
+
+// The faults that are marked on the diagram with this class.
+pub fn marked(tab: BrowserTab, standing: Str) -> List<Text> {
+  labels = faults.all().map(fault => fault.label())
+  labels.filter(label => tab.count(css(".marker.{standing}[aria-label=\"{label}\"]")) == 1)
+}

@@ -1,5 +1,6 @@
 // Where everything is on the diagram. The trailer is seen from above with its hitch to the left,
 // which puts its right side at the top.
+import ../circuit/faults { Fault }
 import ../circuit/wiring { Part, Point }
 
 pub const width = 1200.0
@@ -91,6 +92,15 @@ pub fn middle_of(part: Part) -> Spot {
     :right_switch | :tail_switch | :left_switch => spot(240, to.y)
     :right_turn_bulb | :right_tail_bulb | :left_tail_bulb | :left_turn_bulb => spot(1012, from.y)
     else => halfway(route[route.size / 2 - 1], route[route.size / 2])
+  }
+}
+
+// Where a fault's marker is drawn.
+pub fn place_of(fault: Fault) -> Spot {
+  match fault {
+    :broken(part) => middle_of(part)
+    :corroded(ground) => middle_of(ground.part)
+    :shorted(run) => spot(spot_of(run.point).x - 45.0, spot_of(run.point).y)
   }
 }
 

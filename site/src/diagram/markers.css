@@ -1,0 +1,12 @@
+.marker, .target { pointer-events: none }
+.marker circle { fill: var(--suspect); stroke: var(--shop-floor); stroke-width: 3; transition: fill 0.4s }
+.marker path { fill: none; stroke: #0b1118; stroke-width: 2.4; stroke-linecap: round; stroke-linejoin: round }
+
+.target { fill: none; stroke: white; stroke-width: 4; stroke-dasharray: 7 5 }
+.target.red { stroke: var(--probe-red) }
+
+@media (prefers-reduced-motion: no-preference) {
+  .target { animation: circle-round 1s linear infinite }
+}
+
+@keyframes circle-round { to { stroke-dashoffset: -12 } }

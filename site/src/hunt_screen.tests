@@ -1,0 +1,57 @@
+import test_tabs { css, open_tab }
+import ./page_helpers { display, marked }
+
+with test_tabs
+
+test "the notebook lists each reading once, newest first" {
+  tab = open_tab("/")
+  expect tab.texts(css("h2")) == ["Left turn dead"]
+  tab.click("Junction, yellow")
+  tab.click("Junction, yellow")
+  tab.click("Trailer connector")
+  tab.click("Battery +")
+  expect tab.texts(css(".notebook .outcome")) == ["12.60 V", "12.51 V"]
+  expect tab.texts(css(".notebook .method"))
+    == ["Battery + → Battery −", "Junction, yellow → Battery −"]
+  expect tab.texts(css(".notebook .setup"))
+    == ["All switches on, trailer unplugged", "All switches on"]
+}
+
+test "a hint marks the suspects that fit the readings so far" {
+  tab = open_tab("/")
+  tab.click("Left pigtail, yellow")
+  tab.click("Plug, yellow")
+  expect marked(tab, "suspect") == []
+  tab.click("Hint")
+  expect tab.is_visible("3 suspects fit your readings")
+  expect marked(tab, "suspect")
+    == ["Broken front yellow wire", "Broken rear yellow wire", "Broken left lamp's yellow pin"]
+}
+
+test "a suggested check holds still until it's been made" {
+  tab = open_tab("/")
+  tab.click("Hint")
+  tab.click("Suggest a check")
+  tab.click("Left turn switch")
+  tab.click("Ohms")
+  tab.right_click("Frame")
+  expect tab.texts(css(".suggestion"))
+    == ["All switches on. Read volts with red on Junction, yellow and black on Battery −."]
+  expect tab.texts(css(".branches li"))
+    == ["About 0.10 V would fit 3 of them.", "About 12.51 V would fit 4 of them."]
+  expect tab.attribute(css(".target.red"), "cx") == "620"
+  tab.click("Do it for me")
+  expect display(tab) == "12.51 V"
+  expect tab.count(css(".suggestion")) == 0 and tab.is_enabled("Hint")
+}
+
+test "with one suspect left, the hint is to name it" {
+  tab = open_tab("/")
+  tab.click("Junction, yellow")
+  tab.click("Left harness end, yellow")
+  tab.click("Hint")
+  expect tab.is_visible("One suspect fits your readings")
+  expect marked(tab, "suspect") == ["Broken rear yellow wire"]
+  tab.click("Hide the hint")
+  expect marked(tab, "suspect") == []
+}

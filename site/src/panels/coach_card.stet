@@ -1,0 +1,53 @@
+// A hint comes in two steps: first the suspects that are left, and then a check that splits them.
+import icons { Icon }
+import ../circuit/faults { Fault }
+import ../rules/coach { Hint }
+import ../state/advice
+import ../wording
+
+pub view CoachCard(suspects: [Fault]) {
+  <section class="coach" aria-label="Hint">
+    <header>
+      <h3>
+        if suspects.size == 1 {
+          "One suspect fits your readings"
+        } else {
+          "{suspects.size} suspects fit your readings"
+        }
+      </h3>
+      <button class="ghost icon small" aria-label="Hide the hint" on.click={advice.dismiss()}>
+        <Icon name={icons.x}/>
+      </button>
+    </header>
+    if suspects.size == 1 {
+      <p>"It's marked in blue on the diagram. You have all you need to name the fault."</p>
+    } else if advice.hint is some(hint) {
+      <Suggestion hint={hint} suspects={suspects}/>
+    } else {
+      <p>"They're marked in blue on the diagram. Look for one check that splits them in half."</p>
+      <button class="small" on.click={advice.ask_for_check()}>"Suggest a check"</button>
+    }
+  </section>
+}
+
+view Suggestion(hint: Hint, suspects: [Fault]) {
+  <p class="suggestion">
+    "{wording.setup_text(hint.check.setup)}. "
+    match hint.check.method {
+      :look => "Watch the lamps."
+      :meter(mode, red, black) => {
+        "Read {mode.name} with red on " <b>{red.label}</b> " and black on " <b>{black.label}</b> "."
+      }
+    }
+  </p>
+  <ul class="branches">
+    for i, branch in coach.branches(hint.check, suspects) key i {
+      <li>
+        if branch.outcome is :centivolts(_) | :deciohms(_) { "About " }
+        <b>{wording.outcome_text(branch.outcome)}</b>
+        " would fit {branch.left} of them."
+      </li>
+    }
+  </ul>
+  <button class="small" autofocus on.click={advice.follow()}>"Do it for me"</button>
+}

@@ -1,0 +1,40 @@
+// What's beside the diagram during a hunt: the complaint, the hints and the notebook.
+import icons { Icon }
+import ../rules/notebook { Notebook }
+import ../state/advice
+import ../wording
+import ./coach_card { CoachCard }
+import ./entry_line { EntryLine }
+
+pub view WorkPanel(notebook: Notebook) {
+  <hgroup>
+    <p class="eyebrow">"The complaint"</p>
+    <h2>{wording.outcome_text(notebook.entries[0].reading.outcome)}</h2>
+    <p>
+      "That's with every switch on. One break, short or corroded ground is to blame. "
+      "Find it in as few checks as you can."
+    </p>
+  </hgroup>
+  <div class="row">
+    <button disabled={advice.is_showing} on.click={advice.ask()}>
+      <Icon name={icons.lightbulb}/>"Hint"
+    </button>
+  </div>
+  if advice.is_showing { <CoachCard suspects={notebook.suspects}/> }
+  <h3 class="eyebrow">"Notebook"</h3>
+  if notebook.entries.size == 1 {
+    <ol class="first-steps">
+      <li>
+        "Click a " <b>"brass point"</b> " to touch the red probe to it, or drag either probe."
+      </li>
+      <li>"Click " <b>"switches and connectors"</b> " to change the circuit."</li>
+      <li><b>"Name the fault"</b> ", and see which of your readings really narrowed it down."</li>
+    </ol>
+  } else {
+    <ol class="notebook" aria-label="Readings, newest first">
+      for number in reverse 1..notebook.entries.size {
+        <li><EntryLine number={number} reading={notebook.entries[number].reading}/></li>
+      }
+    </ol>
+  }
+}
