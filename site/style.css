@@ -11,6 +11,8 @@
   --meter-yellow: #f5b52e;
   --probe-red: #f0483e;
   --suspect: #6cc4ff;
+  --culprit: #ff7ab8;
+  --narrowed: #62d98f;
 }
 
 /* The workshop is always dark, so that a dim bulb can be told from a dead one. */

@@ -1,6 +1,8 @@
 import icons { Icon }
 import widgets/tooltips
+import ./debrief_screen { DebriefScreen }
 import ./hunt_screen { HuntScreen }
+import ./state/game
 
 view Page() {
   <div class="dark workshop">
@@ -8,7 +10,11 @@ view Page() {
       <h1><Icon name={icons.zap}/>"Multimeter Fault Hunt"</h1>
     </header>
     <main>
-      <HuntScreen/>
+      if game.current.ending() is some(ending) {
+        <DebriefScreen ending={ending}/>
+      } else {
+        <HuntScreen/>
+      }
     </main>
     <tooltips.Tooltips/>
   </div>

@@ -1,31 +1,49 @@
-// The screen on which the trainee looks for the fault.
+// The screen on which the trainee looks for the fault, and then names it.
+import ./circuit/faults { Fault, Kind }
 import ./diagram/diagram { Diagram }
-import ./diagram/markers { Marker, Targets }
+import ./diagram/markers { Choices, Marker, Targets }
 import ./diagram/probes { Probes }
 import ./panels/multimeter { Multimeter }
-import ./panels/work_panel { WorkPanel }
+import ./panels/naming_panel { NamingPanel }
+import ./panels/work_panel { NotebookList, WorkPanel }
 import ./state/advice
 import ./state/game
 import ./state/meter
 
 pub view HuntScreen() {
+  var is_naming = false
+  var kind = Kind.broken
+  var choice: Fault? = none
+
   <div class="bench">
     <Diagram
       setup={game.current.setup}
       lamps={game.current.lamps()}
+      is_disabled={@is_naming}
       on.arrange={game.play(:arrange(value))}
     >
-      <Probes hookup={meter.hookup}/>
-      if advice.is_showing {
-        for suspect in game.current.notebook.suspects key suspect.label() {
-          <Marker fault={suspect} standing={:suspect}/>
-        }
+      if @is_naming {
+        <Choices kind={@kind} choice={edit @choice}/>
+      } else {
+        <Probes hookup={meter.hookup}/>
+        if advice.is_showing { <HintMarks/> }
       }
-      if advice.hint is some(hint) { <Targets method={hint.check.method}/> }
     </Diagram>
-    <Multimeter hookup={meter.hookup} display={meter.display}/>
+    <Multimeter hookup={meter.hookup} display={meter.display} is_disabled={@is_naming}/>
   </div>
   <aside class="clipboard" tabindex="-1">
-    <WorkPanel notebook={game.current.notebook}/>
+    if @is_naming {
+      <NamingPanel kind={edit @kind} choice={edit @choice} on.cancel={@is_naming = false}/>
+    } else {
+      <WorkPanel notebook={game.current.notebook} on.answer={@is_naming = true}/>
+    }
+    <NotebookList notebook={game.current.notebook}/>
   </aside>
+}
+
+view HintMarks() {
+  for suspect in game.current.notebook.suspects key suspect.label() {
+    <Marker fault={suspect} standing={:suspect}/>
+  }
+  if advice.hint is some(hint) { <Targets method={hint.check.method}/> }
 }

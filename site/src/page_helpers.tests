@@ -23,3 +23,10 @@ pub fn marked(tab: BrowserTab, standing: Str) -> List<Text> {
   labels = faults.all().map(fault => fault.label())
   labels.filter(label => tab.count(css(".marker.{standing}[aria-label=\"{label}\"]")) == 1)
 }
+
+pub fn answer(tab: BrowserTab, kind: Str, fault: Str) {
+  tab.click("Name the fault")
+  tab.click(kind)
+  tab.click("Choose {fault}")
+  tab.click("That's my answer")
+}

@@ -27,6 +27,12 @@ pub table Ground | part: Part {
 
 pub type Fault = broken(Part) | shorted(Run) | corroded(Ground)
 
+pub table Kind | label: Str {
+  broken       | "Break"
+  shorted      | "Short"
+  corroded     | "Corroded ground"
+}
+
 pub const short_ohms = 0.1
 pub const corrosion_ohms = 4.0
 
@@ -36,6 +42,16 @@ pub fn all() -> List<Fault> {
   Part.all.map(part => Fault.broken(part))
     + Run.all.map(run => Fault.shorted(run))
     + Ground.all.map(ground => Fault.corroded(ground))
+}
+
+pub fn of_kind(kind: Kind) -> List<Fault> { all().filter(fault => fault.kind() == kind) }
+
+pub fn Fault.kind(self) -> Kind {
+  match self {
+    :broken(_) => :broken
+    :shorted(_) => :shorted
+    :corroded(_) => :corroded
+  }
 }
 
 pub fn Fault.label(self) -> Text {

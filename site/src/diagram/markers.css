@@ -2,6 +2,10 @@
 .marker circle { fill: var(--suspect); stroke: var(--shop-floor); stroke-width: 3; transition: fill 0.4s }
 .marker path { fill: none; stroke: #0b1118; stroke-width: 2.4; stroke-linecap: round; stroke-linejoin: round }
 
+.option, .chosen { pointer-events: auto }
+.option circle { fill: var(--highlight, #b8c6d6) }
+.chosen circle, .culprit circle { fill: var(--culprit); stroke: white; r: 20px }
+
 .target { fill: none; stroke: white; stroke-width: 4; stroke-dasharray: 7 5 }
 .target.red { stroke: var(--probe-red) }
 

@@ -1,9 +1,10 @@
 // Badges that show where on the diagram a fault would be.
-import ../circuit/faults { Fault }
+import ../circuit/faults { Fault, Kind }
 import ../circuit/readings { Method }
 import ./layout
+import ./pressable { Pressable }
 
-pub type Standing = suspect
+pub type Standing = option | chosen | suspect | culprit
 
 pub view Marker(fault: Fault, standing: Standing) {
   at = layout.place_of(fault)
@@ -17,6 +18,21 @@ pub view Marker(fault: Fault, standing: Standing) {
     <circle r="16"/>
     <path d={symbol_of(fault)}/>
   </g>
+}
+
+// Every fault of one kind is offered, and not just the suspects, which would give the game away.
+pub view Choices(kind: Kind, edit choice: Fault?) {
+  for fault in faults.of_kind(kind) key fault.label() {
+    <Pressable
+      is_disabled={false}
+      aria-label="Choose {fault.label()}"
+      aria-pressed={@choice == fault}
+      data-tip={fault.label()}
+      on.press={@choice = fault}
+    >
+      <Marker fault={fault} standing={if @choice == fault { :chosen } else { :option }}/>
+    </Pressable>
+  }
 }
 
 // Rings round the two points that a hint says to probe.

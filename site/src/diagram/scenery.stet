@@ -13,7 +13,7 @@ pub view Scenery() {
     <text class="title" x="936" y="408">"LEFT LAMP"</text>
     <text x="900" y="354">"Frame"</text>
     <text x="474" y="180">"Tongue"</text>
-    <text x="500" y="552">"Hinge strap"</text>
+    <text x="438" y="522">"Hinge strap"</text>
     <text x="1136" y="265">"Lug"</text>
     <text x="1136" y="385">"Lug"</text>
     for y in [150, 500] {

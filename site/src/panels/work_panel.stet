@@ -6,7 +6,7 @@ import ../wording
 import ./coach_card { CoachCard }
 import ./entry_line { EntryLine }
 
-pub view WorkPanel(notebook: Notebook) {
+pub view WorkPanel(notebook: Notebook, on.answer) {
   <hgroup>
     <p class="eyebrow">"The complaint"</p>
     <h2>{wording.outcome_text(notebook.entries[0].reading.outcome)}</h2>
@@ -16,25 +16,32 @@ pub view WorkPanel(notebook: Notebook) {
     </p>
   </hgroup>
   <div class="row">
+    <button class="primary" on.click={on.answer()}>
+      <Icon name={icons.wrench}/>"Name the fault"
+    </button>
     <button disabled={advice.is_showing} on.click={advice.ask()}>
       <Icon name={icons.lightbulb}/>"Hint"
     </button>
   </div>
-  if advice.is_showing { <CoachCard suspects={notebook.suspects}/> }
-  <h3 class="eyebrow">"Notebook"</h3>
-  if notebook.entries.size == 1 {
+  if advice.is_showing {
+    <CoachCard suspects={notebook.suspects}/>
+  } else if notebook.checks().is_empty() {
     <ol class="first-steps">
       <li>
         "Click a " <b>"brass point"</b> " to touch the red probe to it, or drag either probe."
       </li>
       <li>"Click " <b>"switches and connectors"</b> " to change the circuit."</li>
-      <li><b>"Name the fault"</b> ", and see which of your readings really narrowed it down."</li>
-    </ol>
-  } else {
-    <ol class="notebook" aria-label="Readings, newest first">
-      for number in reverse 1..notebook.entries.size {
-        <li><EntryLine number={number} reading={notebook.entries[number].reading}/></li>
-      }
+      <li>"Name the fault, and see " <b>"which readings narrowed it down"</b> "."</li>
     </ol>
   }
+}
+
+pub view NotebookList(notebook: Notebook) {
+  if notebook.checks().is_empty() { return }
+  <h3 class="eyebrow">"Notebook"</h3>
+  <ol class="notebook" aria-label="Readings, newest first">
+    for number in reverse 1..notebook.entries.size {
+      <li><EntryLine number={number} reading={notebook.entries[number].reading}/></li>
+    }
+  </ol>
 }

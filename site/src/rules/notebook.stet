@@ -48,4 +48,12 @@ pub fn Notebook.recall(self, check: Check) -> Outcome? {
   entry.reading.outcome
 }
 
+// The entries after the first, which is the complaint that the trailer came in with.
+pub fn Notebook.checks(self) -> [Entry] { @entries[1..] }
+
+// The position of the entry that crossed a fault off.
+pub fn Notebook.crossed_off_at(self, fault: Fault) -> Size? {
+  @entries.find_where(entry => entry.crossed_off.has(fault))
+}
+
 pub fn Entry.has_narrowed(self) -> Bool { not @crossed_off.is_empty() }
