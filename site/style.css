@@ -41,6 +41,7 @@ main { display: grid; grid-template-columns: minmax(0, 1fr); gap: 16px; align-it
   background: var(--equipment);
 }
 .clipboard h2 { margin-block: 2px 6px; font-size: 1.4rem }
+.clipboard [role="tabpanel"] { margin: -6px 0 0; padding: 0 }
 
 .eyebrow { margin: 0; color: var(--chalk); font-size: 0.72rem; font-weight: 700; letter-spacing: 0.1em; text-transform: uppercase }
 

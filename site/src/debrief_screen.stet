@@ -1,19 +1,59 @@
-// The screen that follows a hunt, where the fault is revealed.
-import ./diagram/diagram { Diagram }
-import ./diagram/markers { Marker }
+// The screen that follows a hunt. It reveals the fault, and replays the readings one at a time.
+import widgets/tabs
+import ./diagram/replay { Replay }
+import ./panels/suspect_board { SuspectBoard }
+import ./panels/timeline { Timeline }
 import ./panels/verdict_card { VerdictCard }
 import ./rules/hunt { Ending }
 import ./state/game
 
+const time_on_each_step = 2s
+
+table Whose | label: Str {
+  trainee   | "Your checks"
+  coach     | "The coach's"
+}
+
 pub view DebriefScreen(ending: Ending) {
+  var whose = Whose.trainee
+  var step = 0
   live coached = hunt.coached(ending.fault)
+  live notebook = if @whose == :coach { @coached } else { game.current.notebook }
+
+  action play_through(chosen: Whose) {
+    restart if running
+
+    (@whose, @step) = (chosen, 0)
+    while @step + 1 < @notebook.entries.size {
+      await sleep(time_on_each_step)
+      @step += 1
+    }
+  }
+
+  fn stop_at(number: Int) {
+    play_through.stop()
+    @step = number
+  }
+
+  task start { play_through(:trainee) }
 
   <div class="bench">
-    <Diagram setup={game.current.setup} lamps={game.current.lamps()} is_disabled={true}>
-      <Marker fault={ending.fault} standing={:culprit}/>
-    </Diagram>
+    <Replay entry={@notebook.entries[@step]} is_complaint={@step == 0} truth={ending.fault}/>
+    <SuspectBoard notebook={@notebook} step={@step} truth={ending.fault}/>
   </div>
   <aside class="clipboard">
     <VerdictCard ending={ending} notebook={game.current.notebook} coached={@coached}/>
+    <tabs.Tabs
+      id="replays"
+      aria-label="Whose checks to replay"
+      items={Whose.all}
+      selected={@whose}
+      on.select={play_through(value)}
+    >
+      view label(item) { {item.label} }
+    </tabs.Tabs>
+    <tabs.Panel id="replays">
+      <Timeline notebook={@notebook} step={@step} on.select={stop_at(value)}/>
+    </tabs.Panel>
   </aside>
 }

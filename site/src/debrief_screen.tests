@@ -1,5 +1,5 @@
-import test_tabs { BrowserTab, css, open_tab }
-import ./page_helpers { answer, marked }
+import test_tabs { BrowserTab, css, open_tab, wait }
+import ./page_helpers { answer, display, lamps, marked }
 
 with test_tabs
 
@@ -45,4 +45,84 @@ test "giving up reveals the fault" {
   tab.click("Give up, and show me")
   expect verdict(tab) == ["Gave up", "You had it down to 7 suspects."]
   expect tab.texts(css(".tally dd")) == ["0 checks", "0 of 0", "3 checks"]
+}
+
+// The second check is wasted, and is made with the tail lamps off.
+fn finish_a_hunt() -> BrowserTab {
+  tab = open_tab("/")
+  for target in [
+    "Junction, yellow",
+    "Tail switch",
+    "Plug, yellow",
+    "Tail switch",
+    "Left harness end, yellow",
+  ] {
+    tab.click(target)
+  }
+
+  answer(tab, "Break", "Broken rear yellow wire")
+  tab
+}
+
+fn select_step(tab: BrowserTab, step: Int) {
+  tab.click(css(".timeline li:nth-child({step + 1}) button"))
+}
+
+fn summary(tab: BrowserTab) -> Text { tab.texts(css(".board h3"))[0] }
+
+test "the timeline shows the suspects shrinking, or failing to" {
+  tab = finish_a_hunt()
+  expect tab.texts(css(".change"))
+    == ["50 → 7 suspects", "7 → 4 suspects", "No help, still 4", "4 → 1 suspect"]
+  pips = [1, 2, 3, 4].map(row => tab.count(css(".timeline li:nth-child({row}) .pip.suspect")))
+  expect pips == [7, 4, 4, 1]
+}
+
+test "a step shows why each suspect stayed or went" {
+  tab = finish_a_hunt()
+  select_step(tab, 1)
+  gone: List<Text> = [
+    "Broken left turn switch",
+    "Broken plug's yellow pin",
+    "Broken front yellow wire",
+  ]
+  expect summary(tab) == "Check 1 crossed off 3 of 7 suspects, which left 4."
+  expect tab.texts(css(".suspects .just_crossed_off b")) == gone
+  expect marked(tab, "cleared") == gone and marked(tab, "suspect").size == 3
+  expect tab.texts(css(".suspects small"))[2..5]
+    == ["Would show: 0.10 V", "The fault: 12.51 V", "Fits: 12.51 V"]
+  expect display(tab) == "12.51 V"
+}
+
+test "a wasted step is replayed with the setup that it had" {
+  tab = finish_a_hunt()
+  select_step(tab, 2)
+  expect summary(tab)
+    == "Check 2 crossed off nothing, since all 4 suspects would show about the same."
+  expect tab.count(css(".suspects .crossed_off_earlier")) == 3
+  expect lamps(tab) == "bright dark dark dark"
+  expect tab.attribute(css(".red .grip"), "transform") == "translate(405 350) rotate(30)"
+}
+
+test "the replay plays by itself until a step is chosen" {
+  tab = finish_a_hunt()
+  expect summary(tab) == "The complaint crossed off 43 of 50 suspects, which left 7."
+  wait(2100ms)
+  expect summary(tab).starts_with("Check 1 ")
+  select_step(tab, 0)
+  wait(1m)
+  expect summary(tab).starts_with("The complaint")
+}
+
+test "the coach's checks can be replayed, and left halfway for a shorter list" {
+  tab = open_tab("/")
+  answer(tab, "Break", "Broken rear yellow wire")
+  tab.click("The coach's")
+  expect tab.texts(css(".change"))
+    == ["50 → 7 suspects", "7 → 4 suspects", "4 → 2 suspects", "2 → 1 suspect"]
+  wait(5s)
+  expect summary(tab).starts_with("Check 2 ")
+  tab.click("Your checks")
+  wait(1m)
+  expect summary(tab).starts_with("The complaint")
 }

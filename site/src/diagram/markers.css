@@ -5,6 +5,8 @@
 .option, .chosen { pointer-events: auto }
 .option circle { fill: var(--highlight, #b8c6d6) }
 .chosen circle, .culprit circle { fill: var(--culprit); stroke: white; r: 20px }
+.cleared circle { fill: var(--shop-floor); stroke: var(--narrowed); stroke-width: 2 }
+.cleared path { stroke: var(--narrowed) }
 
 .target { fill: none; stroke: white; stroke-width: 4; stroke-dasharray: 7 5 }
 .target.red { stroke: var(--probe-red) }

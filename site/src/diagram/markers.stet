@@ -4,7 +4,9 @@ import ../circuit/readings { Method }
 import ./layout
 import ./pressable { Pressable }
 
-pub type Standing = option | chosen | suspect | culprit
+const cross = "M-6 -6 l12 12 M6 -6 l-12 12"
+
+pub type Standing = option | chosen | suspect | cleared | culprit
 
 pub view Marker(fault: Fault, standing: Standing) {
   at = layout.place_of(fault)
@@ -16,7 +18,7 @@ pub view Marker(fault: Fault, standing: Standing) {
     transform="translate({at.x} {at.y})"
   >
     <circle r="16"/>
-    <path d={symbol_of(fault)}/>
+    <path d={if standing == :cleared { cross } else { symbol_of(fault) }}/>
   </g>
 }
 

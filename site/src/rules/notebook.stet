@@ -6,6 +6,9 @@ import ../circuit/readings { Check, Outcome, Reading, fits }
 // A reading, with the suspects that it crossed off and those that were left after it.
 pub data Entry { reading: Reading, crossed_off: List<Fault>, left: List<Fault> }
 
+// Where a fault stands after one entry.
+pub type Fate = suspect | just_crossed_off | crossed_off_earlier
+
 pub type Notebook { pub readonly entries: List<Entry>, pub readonly suspects: List<Fault> }
   // A fault is a suspect exactly as long as it fits every reading.
   claim every fault: Fault {
@@ -57,3 +60,8 @@ pub fn Notebook.crossed_off_at(self, fault: Fault) -> Size? {
 }
 
 pub fn Entry.has_narrowed(self) -> Bool { not @crossed_off.is_empty() }
+
+pub fn Entry.fate_of(self, fault: Fault) -> Fate {
+  if @left.has(fault) { return :suspect }
+  if @crossed_off.has(fault) { :just_crossed_off } else { :crossed_off_earlier }
+}

@@ -1,0 +1,33 @@
+// The diagram as it was at one reading of a finished hunt, with the suspects marked on it.
+import ../circuit/faults { Fault }
+import ../circuit/readings { Check, outcome_of }
+import ../circuit/setup { Setup }
+import ../rules/notebook { Entry }
+import ../state/meter { Hookup }
+import ../wording
+import ./diagram { Diagram }
+import ./markers { Marker }
+import ./probes { Probes }
+
+pub view Replay(entry: Entry, is_complaint: Bool, truth: Fault) {
+  check = entry.reading.check
+  lamps = outcome_of(truth, Check { ..check, method: :look })
+  is_fuse_blown = check.setup.is_fuse_blown or lamps == :fuse_blew
+
+  <Diagram setup={Setup { ..check.setup, is_fuse_blown }} lamps={lamps} is_disabled={true}>
+    if check.method is :meter(mode, red, black) {
+      <Probes hookup={Hookup { mode, red, black }} is_disabled={true}/>
+      <rect class="little-meter" x="24" y="572" width="220" height="90" rx="16"/>
+      <text class="digits" x="226" y="622">{wording.outcome_text(entry.reading.outcome)}</text>
+    }
+    // The complaint crosses off so many faults that their markers would bury the diagram.
+    if not is_complaint {
+      for fault in entry.crossed_off key fault.label() {
+        <Marker fault={fault} standing={:cleared}/>
+      }
+    }
+    for fault in entry.left key fault.label() {
+      <Marker fault={fault} standing={if fault == truth { :culprit } else { :suspect }}/>
+    }
+  </Diagram>
+}

@@ -1,0 +1,53 @@
+// The list of suspects as it stood after one reading, with what each would have made it show.
+import ../circuit/faults { Fault }
+import ../circuit/readings { outcome_of }
+import ../rules/notebook { Entry, Notebook }
+import ../wording
+
+pub view SuspectBoard(notebook: Notebook, step: Int, truth: Fault) {
+  (complaint, entry) = (notebook.entries[0], notebook.entries[step])
+
+  <section class="board" aria-label="Suspects">
+    <h3 aria-live="polite">{summary(entry, step)}</h3>
+    <ul class="suspects">
+      for fault in complaint.left key fault.label() {
+        <SuspectCard fault={fault} entry={entry} is_true={fault == truth}/>
+      }
+    </ul>
+    <details>
+      <summary>"The {complaint.crossed_off.size} faults that never fit the complaint"</summary>
+      <ul class="never">
+        for fault in complaint.crossed_off key fault.label() { <li><s>{fault.label()}</s></li> }
+      </ul>
+    </details>
+  </section>
+}
+
+view SuspectCard(fault: Fault, entry: Entry, is_true: Bool) {
+  fate = entry.fate_of(fault)
+  shown = wording.outcome_text(outcome_of(fault, entry.reading.check))
+
+  <li class="{fate.name}" class.true-fault={is_true}>
+    <b>{fault.label()}</b>
+    <small>
+      match fate {
+        :suspect if is_true => "The fault: {shown}"
+        :suspect => "Fits: {shown}"
+        :just_crossed_off => "Would show: {shown}"
+        :crossed_off_earlier => "Already crossed off"
+      }
+    </small>
+  </li>
+}
+
+fn summary(entry: Entry, step: Int) -> Text {
+  name = if step == 0 { "The complaint" } else { "Check {step}" }
+  (gone, left) = (entry.crossed_off.size, entry.left.size)
+  if entry.has_narrowed() {
+    "{name} crossed off {gone} of {gone + left} suspects, which left {left}."
+  } else if left == 1 {
+    "{name} crossed off nothing, since the fault was already pinned down."
+  } else {
+    "{name} crossed off nothing, since all {left} suspects would show about the same."
+  }
+}
