@@ -83,7 +83,7 @@ test "a step shows why each suspect stayed or went" {
   select_step(tab, 1)
   gone: List<Text> = [
     "Broken left turn switch",
-    "Broken plug's yellow pin",
+    "Broken yellow plug pin",
     "Broken front yellow wire",
   ]
   expect summary(tab) == "Check 1 crossed off 3 of 7 suspects, which left 4."

@@ -25,7 +25,7 @@ test "a hint marks the suspects that fit the readings so far" {
   tab.click("Hint")
   expect tab.is_visible("3 suspects fit your readings")
   expect marked(tab, "suspect")
-    == ["Broken front yellow wire", "Broken rear yellow wire", "Broken left lamp's yellow pin"]
+    == ["Broken front yellow wire", "Broken rear yellow wire", "Broken left yellow lamp pin"]
 }
 
 test "a suggested check holds still until it's been made" {

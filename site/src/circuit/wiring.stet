@@ -48,42 +48,42 @@ pub table Point      | label: Str {
 }
 
 // Something that carries current, which flows from `from` to `to` when all is well.
-pub table Part    | label: Str               | from: Point         | to: Point           | ohms: F64 {
-  positive_cable  | "positive cable"         | :battery_plus       | :fuse_in            | 0.005
-  feed_wire       | "switch feed wire"       | :fuse_out           | :switch_feed        | 0.005
-  right_switch    | "right turn switch"      | :switch_feed        | :socket_right       | 0.01
-  tail_switch     | "tail switch"            | :switch_feed        | :socket_tail        | 0.01
-  left_switch     | "left turn switch"       | :switch_feed        | :socket_left        | 0.01
-  green_pin       | "plug's green pin"       | :socket_right       | :plug_right         | 0.01
-  brown_pin       | "plug's brown pin"       | :socket_tail        | :plug_tail          | 0.01
-  yellow_pin      | "plug's yellow pin"      | :socket_left        | :plug_left          | 0.01
-  green_front     | "front green wire"       | :plug_right         | :junction_right     | 0.02
-  brown_front     | "front brown wire"       | :plug_tail          | :junction_tail      | 0.02
-  yellow_front    | "front yellow wire"      | :plug_left          | :junction_left      | 0.02
-  green_rear      | "rear green wire"        | :junction_right     | :right_turn_harness | 0.03
-  brown_right     | "right brown wire"       | :junction_tail      | :right_tail_harness | 0.03
-  brown_left      | "left brown wire"        | :junction_tail      | :left_tail_harness  | 0.03
-  yellow_rear     | "rear yellow wire"       | :junction_left      | :left_turn_harness  | 0.03
-  right_turn_pin  | "right lamp's green pin" | :right_turn_harness | :right_turn_pigtail | 0.01
-  right_tail_pin  | "right lamp's brown pin" | :right_tail_harness | :right_tail_pigtail | 0.01
-  left_tail_pin   | "left lamp's brown pin"  | :left_tail_harness  | :left_tail_pigtail  | 0.01
-  left_turn_pin   | "left lamp's yellow pin" | :left_turn_harness  | :left_turn_pigtail  | 0.01
-  right_turn_lead | "right green pigtail"    | :right_turn_pigtail | :right_turn_contact | 0.01
-  right_tail_lead | "right brown pigtail"    | :right_tail_pigtail | :right_tail_contact | 0.01
-  left_tail_lead  | "left brown pigtail"     | :left_tail_pigtail  | :left_tail_contact  | 0.01
-  left_turn_lead  | "left yellow pigtail"    | :left_turn_pigtail  | :left_turn_contact  | 0.01
-  right_turn_bulb | "right turn bulb"        | :right_turn_contact | :right_shell        | 6.0
-  right_tail_bulb | "right tail bulb"        | :right_tail_contact | :right_shell        | 24.0
-  left_tail_bulb  | "left tail bulb"         | :left_tail_contact  | :left_shell         | 24.0
-  left_turn_bulb  | "left turn bulb"         | :left_turn_contact  | :left_shell         | 6.0
-  right_ground    | "right ground lead"      | :right_shell        | :right_lug          | 0.01
-  left_ground     | "left ground lead"       | :left_shell         | :left_lug           | 0.01
-  right_bolt      | "right ground bolt"      | :right_lug          | :frame              | 0.005
-  left_bolt       | "left ground bolt"       | :left_lug           | :frame              | 0.005
-  strap           | "hinge strap"            | :frame              | :tongue             | 0.005
-  white_wire      | "white wire"             | :tongue             | :plug_ground        | 0.01
-  white_pin       | "plug's white pin"       | :plug_ground        | :socket_ground      | 0.01
-  negative_cable  | "negative cable"         | :socket_ground      | :battery_minus      | 0.005
+pub table Part    | label: Str             | from: Point         | to: Point           | ohms: F64 {
+  positive_cable  | "positive cable"       | :battery_plus       | :fuse_in            | 0.005
+  feed_wire       | "switch feed wire"     | :fuse_out           | :switch_feed        | 0.005
+  right_switch    | "right turn switch"    | :switch_feed        | :socket_right       | 0.01
+  tail_switch     | "tail switch"          | :switch_feed        | :socket_tail        | 0.01
+  left_switch     | "left turn switch"     | :switch_feed        | :socket_left        | 0.01
+  green_pin       | "green plug pin"       | :socket_right       | :plug_right         | 0.01
+  brown_pin       | "brown plug pin"       | :socket_tail        | :plug_tail          | 0.01
+  yellow_pin      | "yellow plug pin"      | :socket_left        | :plug_left          | 0.01
+  green_front     | "front green wire"     | :plug_right         | :junction_right     | 0.02
+  brown_front     | "front brown wire"     | :plug_tail          | :junction_tail      | 0.02
+  yellow_front    | "front yellow wire"    | :plug_left          | :junction_left      | 0.02
+  green_rear      | "rear green wire"      | :junction_right     | :right_turn_harness | 0.03
+  brown_right     | "right brown wire"     | :junction_tail      | :right_tail_harness | 0.03
+  brown_left      | "left brown wire"      | :junction_tail      | :left_tail_harness  | 0.03
+  yellow_rear     | "rear yellow wire"     | :junction_left      | :left_turn_harness  | 0.03
+  right_turn_pin  | "right green lamp pin" | :right_turn_harness | :right_turn_pigtail | 0.01
+  right_tail_pin  | "right brown lamp pin" | :right_tail_harness | :right_tail_pigtail | 0.01
+  left_tail_pin   | "left brown lamp pin"  | :left_tail_harness  | :left_tail_pigtail  | 0.01
+  left_turn_pin   | "left yellow lamp pin" | :left_turn_harness  | :left_turn_pigtail  | 0.01
+  right_turn_lead | "right green pigtail"  | :right_turn_pigtail | :right_turn_contact | 0.01
+  right_tail_lead | "right brown pigtail"  | :right_tail_pigtail | :right_tail_contact | 0.01
+  left_tail_lead  | "left brown pigtail"   | :left_tail_pigtail  | :left_tail_contact  | 0.01
+  left_turn_lead  | "left yellow pigtail"  | :left_turn_pigtail  | :left_turn_contact  | 0.01
+  right_turn_bulb | "right turn bulb"      | :right_turn_contact | :right_shell        | 6.0
+  right_tail_bulb | "right tail bulb"      | :right_tail_contact | :right_shell        | 24.0
+  left_tail_bulb  | "left tail bulb"       | :left_tail_contact  | :left_shell         | 24.0
+  left_turn_bulb  | "left turn bulb"       | :left_turn_contact  | :left_shell         | 6.0
+  right_ground    | "right ground lead"    | :right_shell        | :right_lug          | 0.01
+  left_ground     | "left ground lead"     | :left_shell         | :left_lug           | 0.01
+  right_bolt      | "right ground bolt"    | :right_lug          | :frame              | 0.005
+  left_bolt       | "left ground bolt"     | :left_lug           | :frame              | 0.005
+  strap           | "hinge strap"          | :frame              | :tongue             | 0.005
+  white_wire      | "white wire"           | :tongue             | :plug_ground        | 0.01
+  white_pin       | "white plug pin"       | :plug_ground        | :socket_ground      | 0.01
+  negative_cable  | "negative cable"       | :socket_ground      | :battery_minus      | 0.005
 }
 
 pub table Switch | label: Str   | part: Part {
