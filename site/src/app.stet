@@ -1,4 +1,5 @@
 import icons { Icon }
+import widgets/toasts
 import widgets/tooltips
 import ./debrief_screen { DebriefScreen }
 import ./hunt_screen { HuntScreen }
@@ -9,13 +10,14 @@ view Page() {
     <header>
       <h1><Icon name={icons.zap}/>"Multimeter Fault Hunt"</h1>
     </header>
-    <main>
+    <main key={game.trailer_number}>
       if game.current.ending() is some(ending) {
         <DebriefScreen ending={ending}/>
       } else {
         <HuntScreen/>
       }
     </main>
+    <toasts.ToastList/>
     <tooltips.Tooltips/>
   </div>
 }

@@ -1,5 +1,5 @@
 import test_tabs { BrowserTab, css, open_tab }
-import ./page_helpers { display, lamps, probes }
+import ./page_helpers { answer, display, lamps, probes, skip_trailers }
 
 with test_tabs
 
@@ -76,4 +76,61 @@ test "a drag that's interrupted takes no reading" {
   tab.fire_event(css(".red .grip"), "pointercancel")
   tab.pointer_up()
   expect probes(tab)[0] == "Not touching"
+}
+
+test "a reload keeps the hunt, and doesn't allow a second answer" {
+  tab = open_tab("/")
+  tab.click("Junction, yellow")
+  tab.click("Tail switch")
+  tab.reload()
+  expect tab.texts(css(".notebook .outcome")) == ["12.51 V"]
+  expect lamps(tab) == "bright dark dark dark"
+  answer(tab, "Break", "Broken left turn bulb")
+  tab.reload()
+  expect tab.is_visible("Missed")
+}
+
+test "the next trailer starts afresh, in every tab" {
+  (tab, other) = (open_tab("/"), open_tab("/"))
+  for target in ["Ohms", "Frame", "Trailer connector", "Hint", "Name the fault"] {
+    tab.click(target)
+  }
+
+  skip_trailers(other, 1)
+  expect tab.is_visible("Trailer 2 · The complaint")
+  expect lamps(tab) == "bright bright dim dim"
+  expect probes(tab) == ["Not touching", "Battery −"]
+  expect tab.count(css(".notebook, .marker")) == 0
+}
+
+test "a short blows each new fuse until it's unplugged" {
+  tab = open_tab("/")
+  skip_trailers(tab, 2)
+  expect tab.texts(css("aside h2")) == ["The fuse blows"]
+  tab.click("Left lamp connector")
+  tab.click("Replace the blown fuse")
+  expect lamps(tab) == "dark dark dark dark"
+  expect tab.is_visible("Pop! The fuse has blown.")
+  tab.click("Left lamp connector")
+  tab.click("Right lamp connector")
+  tab.click("Replace the blown fuse")
+  expect lamps(tab) == "dark dark bright bright"
+  expect tab.texts(css(".notebook .outcome"))
+    == ["Right turn and right tail dead", "The fuse blows"]
+}
+
+test "saved text that can't be read starts the course again" {
+  tab = open_tab("/")
+  tab.store(:local, "course", `{"moves": [7]}`)
+  tab.reload()
+  tab.click("Junction, yellow")
+  expect display(tab) == "12.51 V"
+}
+
+test "a hunt can be played when nothing can be saved" {
+  tab = open_tab("/")
+  tab.set_storage_full(true)
+  tab.click("Junction, yellow")
+  tab.click("Left harness end, yellow")
+  expect tab.texts(css(".notebook .outcome")) == ["0.10 V", "12.51 V"]
 }

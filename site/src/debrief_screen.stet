@@ -1,4 +1,5 @@
 // The screen that follows a hunt. It reveals the fault, and replays the readings one at a time.
+import icons { Icon }
 import widgets/tabs
 import ./diagram/replay { Replay }
 import ./panels/suspect_board { SuspectBoard }
@@ -55,5 +56,9 @@ pub view DebriefScreen(ending: Ending) {
     <tabs.Panel id="replays">
       <Timeline notebook={@notebook} step={@step} on.select={stop_at(value)}/>
     </tabs.Panel>
+    <button class="primary next" on.click={game.next_trailer()}>
+      "Next trailer"
+      <Icon name={icons.arrow_right}/>
+    </button>
   </aside>
 }

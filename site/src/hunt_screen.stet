@@ -1,5 +1,7 @@
 // The screen on which the trainee looks for the fault, and then names it.
+import widgets/toasts
 import ./circuit/faults { Fault, Kind }
+import ./circuit/setup { Setup }
 import ./diagram/diagram { Diagram }
 import ./diagram/markers { Choices, Marker, Targets }
 import ./diagram/probes { Probes }
@@ -20,7 +22,7 @@ pub view HuntScreen() {
       setup={game.current.setup}
       lamps={game.current.lamps()}
       is_disabled={@is_naming}
-      on.arrange={game.play(:arrange(value))}
+      on.arrange={arrange(value)}
     >
       if @is_naming {
         <Choices kind={@kind} choice={edit @choice}/>
@@ -39,6 +41,14 @@ pub view HuntScreen() {
     }
     <NotebookList notebook={game.current.notebook}/>
   </aside>
+}
+
+// A new fuse can blow at once, and without a word it would seem that the click had done nothing.
+fn arrange(setup: Setup) {
+  game.play(:arrange(setup))
+  if game.current.setup.is_fuse_blown and not setup.is_fuse_blown {
+    toasts.show("Pop! The fuse has blown.", kind: :warning, duration: 3s)
+  }
 }
 
 view HintMarks() {

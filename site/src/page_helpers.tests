@@ -30,3 +30,9 @@ pub fn answer(tab: BrowserTab, kind: Str, fault: Str) {
   tab.click("Choose {fault}")
   tab.click("That's my answer")
 }
+
+pub fn skip_trailers(tab: BrowserTab, count: Int) {
+  for _ in 0..count {
+    for button in ["Name the fault", "Give up, and show me", "Next trailer"] { tab.click(button) }
+  }
+}

@@ -2,13 +2,14 @@
 import icons { Icon }
 import ../rules/notebook { Notebook }
 import ../state/advice
+import ../state/game
 import ../wording
 import ./coach_card { CoachCard }
 import ./entry_line { EntryLine }
 
 pub view WorkPanel(notebook: Notebook, on.answer) {
   <hgroup>
-    <p class="eyebrow">"The complaint"</p>
+    <p class="eyebrow">"Trailer {game.trailer_number} · The complaint"</p>
     <h2>{wording.outcome_text(notebook.entries[0].reading.outcome)}</h2>
     <p>
       "That's with every switch on. One break, short or corroded ground is to blame. "

@@ -12,6 +12,12 @@ var asked: Asked? = none
 pub live is_showing = @asked?.suspects == game.current.notebook.suspects
 pub live hint: Hint? = if @is_showing { @asked?.hint } else { none }
 
+task forget {
+  restart on game.trailer_number
+
+  dismiss()
+}
+
 pub fn ask() {
   @asked = Asked { hint: none, suspects: game.current.notebook.suspects }
 }

@@ -1,6 +1,17 @@
-// The hunt that's under way.
-import ../rules/hunt { Hunt, Move }
+// The course and the hunt that's under way, which are saved in the browser.
+import storage
+import ../rules/course { Course }
+import ../rules/hunt { Move }
 
-pub var current = Hunt(:broken(:yellow_rear))
+live saved = storage.slot("course", Course {})
 
-pub fn play(move: Move) { @current.play(move) }
+pub live trailer_number = @saved.value.trailer_number()
+pub live current = @saved.value.current_hunt()
+
+pub fn play(move: Move) {
+  // Another tab may just have moved on, and this move wasn't meant for its trailer.
+  meant_for = @trailer_number
+  @saved.change(it => if it.trailer_number() == meant_for { it.moves.push(move) })
+}
+
+pub fn next_trailer() { @saved.change(it => it.move_on()) }

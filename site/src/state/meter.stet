@@ -24,6 +24,12 @@ pub live display: Outcome? = if @hookup.red is some(red) {
   none
 }
 
+task put_away {
+  restart on game.trailer_number
+
+  (@hookup, @in_hand) = (Hookup {}, :red)
+}
+
 pub fn turn_to(mode: Mode) { @hookup.mode = mode }
 
 pub fn pick_up(probe: Probe) { @in_hand = probe }

@@ -1,0 +1,51 @@
+// The trainee's way through the trailers, which is all that the page saves.
+import json { Json }
+import random
+import ../circuit/faults { Fault }
+import ./hunt { Ending, Hunt, Move }
+
+// The first trailers show one fault of each kind, and then a ground that's lost altogether.
+const openers: List<Fault> = [
+  :broken(:yellow_rear), :corroded(:left_bolt), :shorted(:right_brown_pigtail), :broken(:strap),
+]
+
+// What's kept of a hunt once it's over.
+pub data Score { ending: Ending, checks: Int, useful_checks: Int }
+
+// The current hunt is kept as its moves and played again on loading, so saved text can't put a
+// reading in the notebook that the circuit didn't give.
+pub data Course { finished: List<Score> = [], moves: List<Move> = [] }
+pub Course is Json
+
+pub fn Course.trailer_number(self) -> Int { @finished.size + 1 }
+
+pub fn Course.current_hunt(self) -> Hunt {
+  var current = Hunt(fault_of(@trailer_number()))
+  for move in @moves { current.play(move) }
+  current
+}
+
+// This does nothing until the current hunt is over.
+pub fn Course.move_on(edit self) {
+  @finished.push(score_of(@current_hunt()) else return)
+  @moves.clear()
+}
+
+fn score_of(ended: Hunt) -> Score? {
+  checks = ended.notebook.checks()
+  useful_checks = checks.count(entry => entry.has_narrowed())
+  Score { ending: try ended.ending(), checks: checks.size, useful_checks }
+}
+
+// Everyone gets the same order, so a class can compare notes. Each round has every fault once.
+fn fault_of(trailer_number: Int) -> Fault {
+  var order = faults.all()
+  (round, position) = ((trailer_number - 1) / order.size, (trailer_number - 1) % order.size)
+  var generator = random.new(round)
+  generator.shuffle(edit order)
+  if round == 0 {
+    order = openers + order.filter(fault => not openers.has(fault))
+  }
+
+  order[position]
+}

@@ -1,0 +1,14 @@
+test "each round of 50 trailers has every fault" {
+  first = each(1, 51, 101)
+  expect Set.of(List.filled_by(50, i => fault_of(first + i))).size == faults.all().size
+}
+
+test "the next trailer comes only once the hunt is over" {
+  var course = Course { moves: [:measure(:volts, :frame, :frame)] }
+  course.move_on()
+  expect course.trailer_number() == 1 and course.moves.size == 1
+  course.moves.push(:give_up)
+  for _ in 0..2 { course.move_on() }
+  ending = Ending { fault: :broken(:yellow_rear), verdict: :gave_up }
+  expect course == Course { finished: [Score { ending, checks: 1, useful_checks: 0 }] }
+}
