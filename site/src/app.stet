@@ -1,14 +1,26 @@
+// Multimeter Fault Hunt: find what's wrong with a trailer's lamps, and see which readings helped.
 import icons { Icon }
+import widgets/dialog
 import widgets/toasts
 import widgets/tooltips
 import ./debrief_screen { DebriefScreen }
 import ./hunt_screen { HuntScreen }
+import ./panels/logbook { Logbook }
 import ./state/game
 
+table Book | title: Str {
+  logbook  | "Logbook"
+}
+
 view Page() {
+  var open_book: Book? = none
+
   <div class="dark workshop">
-    <header>
+    <header class="masthead">
       <h1><Icon name={icons.zap}/>"Multimeter Fault Hunt"</h1>
+      <button class="ghost" on.click={@open_book = :logbook}>
+        <Icon name={icons.clipboard_list}/>"Logbook"
+      </button>
     </header>
     <main key={game.trailer_number}>
       if game.current.ending() is some(ending) {
@@ -17,7 +29,22 @@ view Page() {
         <HuntScreen/>
       }
     </main>
+    if @open_book is some(book) { <BookDialog book={book} on.close={@open_book = none}/> }
     <toasts.ToastList/>
     <tooltips.Tooltips/>
   </div>
+}
+
+view BookDialog(book: Book, on.close) {
+  <dialog.Dialog class="book" aria-label={book.title} on.close={on.close()}>
+    <header>
+      <h2>{book.title}</h2>
+      <button class="ghost icon" aria-label="Close" on.click={on.close()}>
+        <Icon name={icons.x}/>
+      </button>
+    </header>
+    match book {
+      :logbook => <Logbook scores={game.scores}/>
+    }
+  </dialog.Dialog>
 }

@@ -25,6 +25,12 @@ pub fn Course.current_hunt(self) -> Hunt {
   current
 }
 
+// These include the current hunt, as soon as it's over.
+pub fn Course.scores(self) -> List<Score> {
+  latest = score_of(@current_hunt()) else return @finished
+  @finished + [latest]
+}
+
 // This does nothing until the current hunt is over.
 pub fn Course.move_on(edit self) {
   @finished.push(score_of(@current_hunt()) else return)

@@ -7,6 +7,7 @@ live saved = storage.slot("course", Course {})
 
 pub live trailer_number = @saved.value.trailer_number()
 pub live current = @saved.value.current_hunt()
+pub live scores = @saved.value.scores()
 
 pub fn play(move: Move) {
   // Another tab may just have moved on, and this move wasn't meant for its trailer.
