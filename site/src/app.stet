@@ -5,19 +5,25 @@ import widgets/toasts
 import widgets/tooltips
 import ./debrief_screen { DebriefScreen }
 import ./hunt_screen { HuntScreen }
+import ./panels/field_guide { FieldGuide }
 import ./panels/logbook { Logbook }
 import ./state/game
+import ./state/keys
 
 table Book | title: Str {
+  guide    | "Field guide"
   logbook  | "Logbook"
 }
 
 view Page() {
   var open_book: Book? = none
 
-  <div class="dark workshop">
+  <div class="dark workshop" on.keydown={keys.press(event)}>
     <header class="masthead">
       <h1><Icon name={icons.zap}/>"Multimeter Fault Hunt"</h1>
+      <button class="ghost" on.click={@open_book = :guide}>
+        <Icon name={icons.book_open}/>"Field guide"
+      </button>
       <button class="ghost" on.click={@open_book = :logbook}>
         <Icon name={icons.clipboard_list}/>"Logbook"
       </button>
@@ -44,6 +50,7 @@ view BookDialog(book: Book, on.close) {
       </button>
     </header>
     match book {
+      :guide => <FieldGuide/>
       :logbook => <Logbook scores={game.scores}/>
     }
   </dialog.Dialog>

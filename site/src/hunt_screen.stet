@@ -13,7 +13,6 @@ import ./state/game
 import ./state/meter
 
 pub view HuntScreen() {
-  var is_naming = false
   var kind = Kind.broken
   var choice: Fault? = none
 
@@ -21,23 +20,23 @@ pub view HuntScreen() {
     <Diagram
       setup={game.current.setup}
       lamps={game.current.lamps()}
-      is_disabled={@is_naming}
+      is_disabled={game.is_naming}
       on.arrange={arrange(value)}
     >
-      if @is_naming {
+      if game.is_naming {
         <Choices kind={@kind} choice={edit @choice}/>
       } else {
         <Probes hookup={meter.hookup}/>
         if advice.is_showing { <HintMarks/> }
       }
     </Diagram>
-    <Multimeter hookup={meter.hookup} display={meter.display} is_disabled={@is_naming}/>
+    <Multimeter hookup={meter.hookup} display={meter.display} is_disabled={game.is_naming}/>
   </div>
   <aside class="clipboard" tabindex="-1">
-    if @is_naming {
-      <NamingPanel kind={edit @kind} choice={edit @choice} on.cancel={@is_naming = false}/>
+    if game.is_naming {
+      <NamingPanel kind={edit @kind} choice={edit @choice}/>
     } else {
-      <WorkPanel notebook={game.current.notebook} on.answer={@is_naming = true}/>
+      <WorkPanel notebook={game.current.notebook}/>
     }
     <NotebookList notebook={game.current.notebook}/>
   </aside>

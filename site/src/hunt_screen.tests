@@ -1,5 +1,5 @@
 import test_tabs { css, open_tab }
-import ./page_helpers { display, marked }
+import ./page_helpers { answer, display, marked, skip_trailers }
 
 with test_tabs
 
@@ -75,4 +75,54 @@ test "backing out of an answer leaves the hunt as it was" {
   tab.click("Choose Broken hinge strap")
   tab.click("Keep testing")
   expect display(tab) == "12.51 V" and tab.count(css(".marker")) == 0
+}
+
+test "the keys work the meter, except while it's put down" {
+  tab = open_tab("/")
+  tab.press("p")
+  tab.click("Fuse input")
+  tab.click("Fuse output")
+  expect display(tab) == "-0.03 V"
+  tab.press("o")
+  tab.click("Name the fault")
+  tab.press("r")
+  expect display(tab) == "- - -"
+  tab.click("Keep testing")
+  tab.press("r")
+  expect display(tab) == "LIVE"
+  tab.press("v")
+  expect display(tab) == "-0.03 V"
+}
+
+test "the field guide's way finds a corroded ground" {
+  tab = open_tab("/")
+  tab.click("Field guide")
+  expect tab.is_visible("Dim bulbs: look for a corroded ground")
+  tab.press("escape")
+  skip_trailers(tab, 1)
+
+  // The left lamp's 4.8 Ω and the corrosion's 4 Ω share about 12.3 V, on top of the frame's 0.1 V.
+  tab.click("Left ground lug")
+  expect display(tab) == "5.69 V"
+  tab.click("Frame")
+  expect display(tab) == "0.12 V"
+  answer(tab, "Corroded ground", "Corroded left ground bolt")
+  expect tab.is_visible("Found and proved")
+}
+
+test "the field guide's way finds a short" {
+  tab = open_tab("/")
+  skip_trailers(tab, 2)
+  for target in ["Right turn switch", "Tail switch", "Left turn switch", "Ohms"] {
+    tab.click(target)
+  }
+
+  tab.right_click("Frame")
+  for target in ["Junction, green", "Junction, brown", "Right lamp connector", "Read"] {
+    tab.click(target)
+  }
+
+  expect tab.texts(css(".notebook .outcome")) == ["24.1 Ω", "0.1 Ω", "6.1 Ω"]
+  answer(tab, "Short", "Shorted right brown pigtail")
+  expect tab.is_visible("Found and proved")
 }

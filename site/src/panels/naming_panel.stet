@@ -2,7 +2,7 @@
 import ../circuit/faults { Fault, Kind }
 import ../state/game
 
-pub view NamingPanel(edit kind: Kind, edit choice: Fault?, on.cancel) {
+pub view NamingPanel(edit kind: Kind, edit choice: Fault?) {
   fn choose_kind(chosen: Kind) {
     @kind = chosen
     if @choice?.kind() != chosen { @choice = none }
@@ -42,7 +42,7 @@ pub view NamingPanel(edit kind: Kind, edit choice: Fault?, on.cancel) {
     >
       "That's my answer"
     </button>
-    <button on.click={on.cancel()}>"Keep testing"</button>
+    <button on.click={game.stop_naming()}>"Keep testing"</button>
   </div>
   <div><button class="link" on.click={game.play(:give_up)}>"Give up, and show me"</button></div>
 }

@@ -7,7 +7,7 @@ import ../wording
 import ./coach_card { CoachCard }
 import ./entry_line { EntryLine }
 
-pub view WorkPanel(notebook: Notebook, on.answer) {
+pub view WorkPanel(notebook: Notebook) {
   <hgroup>
     <p class="eyebrow">"Trailer {game.trailer_number} · The complaint"</p>
     <h2>{wording.outcome_text(notebook.entries[0].reading.outcome)}</h2>
@@ -17,7 +17,7 @@ pub view WorkPanel(notebook: Notebook, on.answer) {
     </p>
   </hgroup>
   <div class="row">
-    <button class="primary" on.click={on.answer()}>
+    <button class="primary" on.click={game.start_naming()}>
       <Icon name={icons.wrench}/>"Name the fault"
     </button>
     <button disabled={advice.is_showing} on.click={advice.ask()}>

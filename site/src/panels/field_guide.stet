@@ -1,0 +1,38 @@
+// How to use the bench, and how a mechanic goes after each kind of fault.
+import widgets/shortcuts
+import ../state/keys
+
+pub view FieldGuide() {
+  <div class="guide">
+    <Topic title="Taking a reading">
+      "The meter reads when the red probe touches a brass point. After you change anything else, "
+      "press Read. To move the black probe, drag it, right-click a point, or pick it up on the meter."
+    </Topic>
+    <Topic title="What counts as a check">
+      "Each new meter reading is one, and so is each new way of blowing the fuse. A look at the "
+      "lamps counts only if it tells you something. Readings within half a volt or one ohm of each "
+      "other are taken to be the same."
+    </Topic>
+    <Topic title="A dead bulb: look for a break">
+      "Leave the power on, with black on Battery −. You'll read about 12 V all the way up to the "
+      "break, and almost nothing after it. Start in the middle, and each reading halves the search."
+    </Topic>
+    <Topic title="Dim bulbs: look for a corroded ground">
+      "Current comes home through the white wires and the frame. With the lamps on, a good ground "
+      "reads under 0.3 V. Follow it back toward the battery, and see where the volts vanish."
+    </Topic>
+    <Topic title="A blown fuse: look for a short">
+      "Turn every switch off, and read ohms from each wire to the frame. A turn bulb is 6 Ω and a "
+      "tail bulb is 24 Ω, but a short is close to nothing. Unplug a lamp to see if it takes the "
+      "short with it."
+    </Topic>
+    <div>
+      <h3>"Keys"</h3>
+      <shortcuts.Sheet commands={keys.commands}/>
+    </div>
+  </div>
+}
+
+view Topic(title: Str, children: view()) {
+  <div><h3>{title}</h3><p>children()</p></div>
+}
