@@ -1,5 +1,5 @@
 import test_tabs { BrowserTab, css, open_tab, wait }
-import ./page_helpers { answer, display, lamps, marked }
+import ./page_helpers { answer, display, lamps, marked, skip_trailers }
 
 with test_tabs
 
@@ -125,4 +125,17 @@ test "the coach's checks can be replayed, and left halfway for a shorter list" {
   tab.click("Your checks")
   wait(1m)
   expect summary(tab).starts_with("The complaint")
+}
+
+test "the replay shows a bad ground's current feeding back, and the hunt doesn't" {
+  tab = open_tab("/")
+  skip_trailers(tab, 1)
+  for target in ["Tail switch", "Right turn switch", "Frame"] { tab.click(target) }
+  expect tab.count(css(".current")) == 0
+  answer(tab, "Break", "Broken hinge strap")
+  select_step(tab, 1)
+  expect lamps(tab) == "dark dim dim dim"
+  expect tab.count(css(".backward[data-part=left_tail_bulb]")) == 1
+  expect tab.count(css(".current:not(.backward)[data-part=right_tail_bulb]")) == 1
+  expect tab.count(css(".current[data-part=brown_front]")) == 0
 }

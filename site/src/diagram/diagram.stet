@@ -11,6 +11,7 @@ pub view Diagram(
   lamps: Outcome,
   is_disabled: Bool = false,
   on.arrange: Setup,
+  on_wires: view() = view() {},
   children: view(),
 ) {
   <div class="floor">
@@ -26,6 +27,7 @@ pub view Diagram(
         if not is_pulled { <Wire part={part}/> }
       }
       <Fittings/>
+      on_wires()
       for bulb in Bulb.all { <BulbSymbol bulb={bulb} glow={lamps.glow(bulb)}/> }
       <Controls setup={setup} is_disabled={is_disabled} on.arrange={on.arrange(value)}/>
       children()

@@ -2,9 +2,11 @@
 import ../circuit/faults { Fault }
 import ../circuit/readings { Check, outcome_of }
 import ../circuit/setup { Setup }
+import ../circuit/trailer { Trailer }
 import ../rules/notebook { Entry }
 import ../state/meter { Hookup }
 import ../wording
+import ./current { Current }
 import ./diagram { Diagram }
 import ./markers { Marker }
 import ./probes { Probes }
@@ -15,6 +17,7 @@ pub view Replay(entry: Entry, is_complaint: Bool, truth: Fault) {
   is_fuse_blown = check.setup.is_fuse_blown or lamps == :fuse_blew
 
   <Diagram setup={Setup { ..check.setup, is_fuse_blown }} lamps={lamps} is_disabled={true}>
+    view on_wires() { <Current trailer={Trailer(truth, check.setup)}/> }
     if check.method is :meter(mode, red, black) {
       <Probes hookup={Hookup { mode, red, black }} is_disabled={true}/>
       <rect class="little-meter" x="24" y="572" width="220" height="90" rx="16"/>
