@@ -27,25 +27,38 @@
   --border: #33404f;
 }
 
-/* Both screens have the bench, with a clipboard beside it or, in a narrow window, below it. */
+.eyebrow {
+  margin: 0;
+  color: var(--chalk);
+  font-size: 0.72rem;
+  font-weight: 700;
+  letter-spacing: 0.1em;
+  text-transform: uppercase;
+}
+
+/* Both screens have the bench and a clipboard. In a narrow window, the clipboard's heading goes
+   above the bench and the rest of it goes below. */
 main { display: grid; grid-template-columns: minmax(0, 1fr); gap: 16px; align-items: start }
 
-.clipboard {
-  display: grid;
-  gap: 14px;
-  align-content: start;
-  padding: 16px;
-  border: 1px solid #27313d;
-  border-radius: 14px;
-  outline: none;
-  background: var(--equipment);
-}
-.clipboard h2 { margin-block: 2px 6px; font-size: 1.4rem }
+.clipboard { display: contents }
+.clipboard hgroup { order: -1 }
+.clipboard h2 { margin-block: 2px 6px; outline: none; font-size: 1.4rem }
 .clipboard [role="tabpanel"] { margin: -6px 0 0; padding: 0 }
-
-.eyebrow { margin: 0; color: var(--chalk); font-size: 0.72rem; font-weight: 700; letter-spacing: 0.1em; text-transform: uppercase }
 
 @media (min-width: 1050px) {
   main { grid-template-columns: minmax(0, 1fr) 330px }
-  .clipboard { position: sticky; top: 12px; grid-area: 1 / 2 / 3; max-height: calc(100dvh - 76px); overflow-y: auto }
+
+  .clipboard {
+    display: grid;
+    grid-auto-rows: max-content;
+    gap: 14px;
+    align-self: stretch;
+    max-height: calc(100dvh - 64px);
+    padding: 16px;
+    overflow-y: auto;
+    border: 1px solid #27313d;
+    border-radius: 14px;
+    outline: none;
+    background: var(--equipment);
+  }
 }

@@ -21,12 +21,12 @@ view Page() {
   <div class="dark workshop" on.keydown={keys.press(event)}>
     <header class="masthead">
       <h1><Icon name={icons.zap}/>"Multimeter Fault Hunt"</h1>
-      <button class="ghost" on.click={@open_book = :guide}>
-        <Icon name={icons.book_open}/>"Field guide"
-      </button>
-      <button class="ghost" on.click={@open_book = :logbook}>
-        <Icon name={icons.clipboard_list}/>"Logbook"
-      </button>
+      for book in Book.all {
+        <button class="ghost" aria-label={book.title} on.click={@open_book = book}>
+          <Icon name={if book == :guide { icons.book_open } else { icons.clipboard_list }}/>
+          <span>{book.title}</span>
+        </button>
+      }
     </header>
     <main key={game.trailer_number}>
       if game.current.ending() is some(ending) {

@@ -1,4 +1,4 @@
-import test_tabs { BrowserTab, css, open_tab }
+import test_tabs { BrowserTab, css, open_blank_tab, open_tab, wait }
 import ./page_helpers { answer, display, lamps, probes, skip_trailers }
 
 with test_tabs
@@ -153,4 +153,36 @@ test "the logbook lists each finished trailer once, newest first" {
   expect cells[5..] == ["1", "Broken rear yellow wire", "Found and proved", "3", "2"]
   expect tab.texts(css(".totals"))
     == ["You've proved 1 of 2 faults, and 2 of your 4 checks narrowed the search."]
+}
+
+test "the diagram's controls work when it's zoomed in, and don't move it" {
+  tab = open_tab("/")
+  whole = tab.bounding_box(css("#diagram"))
+  tab.double_click("Tail switch")
+  wait(1s)
+  expect tab.bounding_box(css("#diagram")) == whole
+  tab.click("Plug, yellow")
+  tab.click("Zoom in")
+  wait(1s)
+  zoomed = tab.bounding_box(css("#diagram"))
+  expect zoomed.width > whole.width * 1.9
+  tab.point_at(css("#diagram"), 375, 402)
+  tab.pointer_down()
+  tab.point_at(css("#diagram"), 590, 402)
+  tab.pointer_up()
+  expect probes(tab)[0] == "Junction, yellow"
+  tab.click("Junction, green")
+  expect probes(tab)[0] == "Junction, green"
+  expect tab.bounding_box(css("#diagram")) == zoomed
+}
+
+test "a hunt can be played on a phone" {
+  tab = open_blank_tab()
+  tab.add_touch_screen()
+  tab.resize(390, 800)
+  tab.visit("/")
+  tab.tap("Junction, yellow")
+  expect display(tab) == "12.51 V" and not tab.overflows_horizontally(css("html"))
+  answer(tab, "Break", "Broken rear yellow wire")
+  expect tab.is_visible("Right, but lucky") and not tab.overflows_horizontally(css("html"))
 }

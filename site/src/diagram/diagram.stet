@@ -1,4 +1,5 @@
 // The wiring diagram, which is also where the trainee works the switches and connectors.
+import extra/zoomable { Zoomable }
 import ../circuit/readings { Outcome }
 import ../circuit/setup { Setup }
 import ../circuit/wiring { Bulb, Connector, Part, Switch }
@@ -15,23 +16,25 @@ pub view Diagram(
   children: view(),
 ) {
   <div class="floor">
-    <svg
-      id="diagram"
-      viewBox="0 0 {layout.width} {layout.height}"
-      role="group"
-      aria-label="Wiring diagram"
-    >
-      <Scenery/>
-      for part in Part.all {
-        is_pulled = wiring.connector_of(part) is not none and setup.opens(part)
-        if not is_pulled { <Wire part={part}/> }
-      }
-      <Fittings/>
-      on_wires()
-      for bulb in Bulb.all { <BulbSymbol bulb={bulb} glow={lamps.glow(bulb)}/> }
-      <Controls setup={setup} is_disabled={is_disabled} on.arrange={on.arrange(value)}/>
-      children()
-    </svg>
+    <Zoomable label="Trailer" most={4.0} fills={true}>
+      <svg
+        id="diagram"
+        viewBox="0 0 {layout.width} {layout.height}"
+        role="group"
+        aria-label="Wiring diagram"
+      >
+        <Scenery/>
+        for part in Part.all {
+          is_pulled = wiring.connector_of(part) is not none and setup.opens(part)
+          if not is_pulled { <Wire part={part}/> }
+        }
+        <Fittings/>
+        on_wires()
+        for bulb in Bulb.all { <BulbSymbol bulb={bulb} glow={lamps.glow(bulb)}/> }
+        <Controls setup={setup} is_disabled={is_disabled} on.arrange={on.arrange(value)}/>
+        children()
+      </svg>
+    </Zoomable>
   </div>
 }
 

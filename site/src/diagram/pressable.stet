@@ -4,11 +4,17 @@ pub view Pressable(is_disabled: Bool, on.press, children: view(), ...g) {
     if not is_disabled { on.press() }
   }
 
+  // The diagram's frame would take two quick presses as a wish to zoom in.
+  fn keep_from_zooming(event: PointerEvent) {
+    if not is_disabled { event.stop_propagation() }
+  }
+
   <g
     class="pressable"
     role="button"
     tabindex={if is_disabled { -1 } else { 0 }}
     aria-disabled={is_disabled}
+    on.pointerdown={keep_from_zooming(event)}
     on.click={press()}
     on.keydown.enter.prevent={press()}
     on.keydown.space.prevent={press()}

@@ -46,6 +46,9 @@ view DraggableProbe(probe: Probe, point: Point?, is_disabled: Bool) {
 
   fn grab(event: PointerEvent) {
     if is_disabled or event.button != 0 { return }
+
+    // Otherwise the whole diagram would be dragged too.
+    event.stop_propagation()
     @drag = Drag { from: spot(event.client_x, event.client_y), tip: @home }
   }
 

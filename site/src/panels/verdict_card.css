@@ -1,5 +1,3 @@
-h2 { outline: none }
-
 p.verdict { width: fit-content; margin-bottom: 6px; padding: 3px 10px; border-radius: 99px; color: #10151b }
 .good { background: var(--narrowed) }
 .fair { background: var(--meter-yellow) }
