@@ -23,7 +23,7 @@ test "the red probe reads whichever point is clicked" {
   tab.click("Junction, yellow")
   expect display(tab) == "12.51 V"
   expect probes(tab) == ["Junction, yellow", "Battery −"]
-  expect tab.attribute(css(".red .grip"), "transform") == "translate(620 350) rotate(30)"
+  expect tab.attribute(css(".red .grip"), "transform") == "translate(620 350) rotate(15)"
 }
 
 test "the black probe is moved by picking it up, or by a right click" {
@@ -54,9 +54,9 @@ test "the display never shows a reading from another setup" {
 
 // Takes the red probe from the floor, and holds its tip at this place on the diagram.
 fn carry_red_probe(tab: BrowserTab, x: F64, y: F64) {
-  tab.point_at(css("#diagram"), 260, 562)
+  tab.point_at(css("#diagram"), 275, 566)
   tab.pointer_down()
-  tab.point_at(css("#diagram"), x - 30.0, y + 52.0)
+  tab.point_at(css("#diagram"), x - 15.0, y + 56.0)
 }
 
 test "a dragged probe lands on a point nearby, or else springs back" {
@@ -166,9 +166,9 @@ test "the diagram's controls work when it's zoomed in, and don't move it" {
   wait(1s)
   zoomed = tab.bounding_box(css("#diagram"))
   expect zoomed.width > whole.width * 1.9
-  tab.point_at(css("#diagram"), 375, 402)
+  tab.point_at(css("#diagram"), 384, 428)
   tab.pointer_down()
-  tab.point_at(css("#diagram"), 590, 402)
+  tab.point_at(css("#diagram"), 599, 428)
   tab.pointer_up()
   expect probes(tab)[0] == "Junction, yellow"
   tab.click("Junction, green")

@@ -101,7 +101,7 @@ test "a wasted step is replayed with the setup that it had" {
     == "Check 2 crossed off nothing, since all 4 suspects would show about the same."
   expect tab.count(css(".suspects .crossed_off_earlier")) == 3
   expect lamps(tab) == "bright dark dark dark"
-  expect tab.attribute(css(".red .grip"), "transform") == "translate(405 350) rotate(30)"
+  expect tab.attribute(css(".red .grip"), "transform") == "translate(405 350) rotate(15)"
 }
 
 test "the replay plays by itself until a step is chosen" {

@@ -7,7 +7,7 @@
   border-radius: 14px;
   background: var(--shop-floor);
 }
-svg { display: block; width: 100%; user-select: none }
+svg { display: block; width: 100%; overflow: visible; user-select: none }
 
 /* A taller frame keeps the zoom buttons off the lamps, and shows more when it's zoomed in. */
 @media (max-width: 680px) {

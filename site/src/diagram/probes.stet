@@ -78,7 +78,7 @@ view DraggableProbe(probe: Probe, point: Point?, is_disabled: Bool) {
     }
     <g
       class="grip"
-      transform="translate({@tip.x} {@tip.y}) rotate(30)"
+      transform="translate({@tip.x} {@tip.y}) rotate(15)"
       on.pointerdown={grab(event)}
       on.pointermove={follow(event)}
       on.pointerup={let_go()}
@@ -91,11 +91,12 @@ view DraggableProbe(probe: Probe, point: Point?, is_disabled: Bool) {
   </g>
 }
 
-// A lead leaves the back of its probe, and sags to the meter's jack below the diagram.
+// A lead leaves the back of its probe, and sags toward the meter's jack below the diagram.
 fn lead_path(probe: Probe, tip: Spot) -> Text {
-  jack_x = if probe == :black { 60.0 } else { 132.0 }
-  (x, y) = (tip.x - 43.0, tip.y + 74.0)
-  slack = 20.0 + (layout.height - y) * 0.6
-  bend = "{x - slack * 0.3} {y + slack} {jack_x} {layout.height - 30.0 - (x - jack_x).abs() * 0.12}"
-  "M{x} {y} C{bend} {jack_x} {layout.height + 4.0}"
+  back = spot(tip.x - 22.0, tip.y + 83.0)
+  jack = spot(if probe == :black { 60.0 } else { 132.0 }, layout.height)
+  slack = 20.0 + (jack.y - back.y) * 0.6
+  leaving = spot(back.x - slack * 0.25, back.y + slack)
+  arriving = spot(jack.x, jack.y - 30.0 - (back.x - jack.x).abs() * 0.12)
+  "M{back.x},{back.y} C{layout.points_text([leaving, arriving, jack])} v200"
 }

@@ -20,8 +20,8 @@ pub view Replay(entry: Entry, is_complaint: Bool, truth: Fault) {
     view on_wires() { <Current trailer={Trailer(truth, check.setup)}/> }
     if check.method is :meter(mode, red, black) {
       <Probes hookup={Hookup { mode, red, black }} is_disabled={true}/>
-      <rect class="little-meter" x="24" y="572" width="220" height="90" rx="16"/>
-      <text class="digits" x="226" y="622">{wording.outcome_text(entry.reading.outcome)}</text>
+      <rect class="little-meter" x="24" y="560" width="220" height="68" rx="16"/>
+      <text class="digits" x="226" y="608">{wording.outcome_text(entry.reading.outcome)}</text>
     }
     // The complaint crosses off so many faults that their markers would bury the diagram.
     if not is_complaint {

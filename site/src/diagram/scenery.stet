@@ -11,7 +11,7 @@ pub view Scenery() {
     <text class="title" x="936" y="243">"RIGHT LAMP"</text>
     <rect class="case" x="926" y="422" width="198" height="146" rx="22"/>
     <text class="title" x="936" y="408">"LEFT LAMP"</text>
-    <text x="900" y="354">"Frame"</text>
+    <text x="900" y="298">"Frame (ground)"</text>
     <text x="474" y="180">"Tongue"</text>
     <text x="438" y="522">"Hinge strap"</text>
     <text x="1136" y="265">"Lug"</text>

@@ -44,6 +44,7 @@
 .place { overflow: hidden; text-overflow: ellipsis; white-space: nowrap }
 
 .leads button::before { content: ""; flex: none; width: 14px; height: 14px; border: 2px solid #c3ccd6; border-radius: 50% }
+.leads b { flex: none; width: 2.8em; text-align: left }
 .lead-red::before { background: var(--probe-red) }
 .lead-black::before { background: black }
 

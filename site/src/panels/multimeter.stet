@@ -9,7 +9,7 @@ pub view Multimeter(hookup: Hookup, display: Outcome?, is_disabled: Bool = false
     <div class="screen" role="status">
       <span class="digits">{display.map(wording.outcome_text) else "- - -"}</span>
       <span class="caption">
-        if not is_disabled or display is not none { {caption(hookup, display)} }
+        if not is_disabled { {caption(hookup, display)} }
       </span>
     </div>
     <div class="pair">
@@ -44,7 +44,9 @@ view ProbeButton(probe: Probe, point: Point?) {
     data-tip="Pick up the {probe.name} probe"
     on.click={meter.pick_up(probe)}
   >
-    <span class="sr-only">"{probe.name} probe: "</span>
+    <b>
+      if probe == :red { "Red" } else { "Black" }
+    </b>
     <span class="place">{point?.label else "Not touching"}</span>
   </button>
 }
