@@ -134,6 +134,7 @@ test "the replay shows a bad ground's current feeding back, and the hunt doesn't
   expect tab.count(css(".current")) == 0
   answer(tab, "Break", "Broken hinge strap")
   select_step(tab, 1)
+  expect summary(tab).contains("since both suspects")
   expect lamps(tab) == "dark dim dim dim"
   expect tab.count(css(".backward[data-part=left_tail_bulb]")) == 1
   expect tab.count(css(".current:not(.backward)[data-part=right_tail_bulb]")) == 1

@@ -126,3 +126,13 @@ test "the field guide's way finds a short" {
   answer(tab, "Short", "Shorted right brown pigtail")
   expect tab.is_visible("Found and proved")
 }
+
+test "a hint that needs a new fuse says so, and doesn't blow it" {
+  tab = open_tab("/")
+  skip_trailers(tab, 2)
+  tab.click("Hint")
+  tab.click("Suggest a check")
+  expect tab.has_text(css(".suggestion"), "All switches off. Then replace the fuse. Read ohms")
+  tab.click("Do it for me")
+  expect tab.is_visible("10 A fuse") and display(tab) == "0.1 Ω"
+}

@@ -3,6 +3,7 @@ import icons { Icon }
 import ../circuit/faults { Fault }
 import ../rules/coach { Hint }
 import ../state/advice
+import ../state/game
 import ../wording
 
 pub view CoachCard(suspects: [Fault]) {
@@ -33,6 +34,9 @@ pub view CoachCard(suspects: [Fault]) {
 view Suggestion(hint: Hint, suspects: [Fault]) {
   <p class="suggestion">
     "{wording.setup_text(hint.check.setup)}. "
+    if game.current.setup.is_fuse_blown and not hint.check.setup.is_fuse_blown {
+      "Then replace the fuse. "
+    }
     match hint.check.method {
       :look => "Watch the lamps."
       :meter(mode, red, black) => {

@@ -19,7 +19,7 @@ pub view FieldGuide() {
     </Topic>
     <Topic title="Dim bulbs: look for a corroded ground">
       "Current comes home through the white wires and the frame. With the lamps on, a good ground "
-      "reads under 0.3 V. Follow it back toward the battery, and see where the volts vanish."
+      "reads almost zero. Follow it back toward the battery, and see where the volts vanish."
     </Topic>
     <Topic title="A blown fuse: look for a short">
       "Turn every switch off, and read ohms from each wire to the frame. A turn bulb is 6 Ω and a "

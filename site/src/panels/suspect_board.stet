@@ -48,6 +48,7 @@ fn summary(entry: Entry, step: Int) -> Text {
   } else if left == 1 {
     "{name} crossed off nothing, since the fault was already pinned down."
   } else {
-    "{name} crossed off nothing, since all {left} suspects would show about the same."
+    everyone = if left == 2 { "both" } else { "all {left}" }
+    "{name} crossed off nothing, since {everyone} suspects would show about the same."
   }
 }
