@@ -186,3 +186,8 @@ test "a hunt can be played on a phone" {
   answer(tab, "Break", "Broken rear yellow wire")
   expect tab.is_visible("Right, but lucky") and not tab.overflows_horizontally(css("html"))
 }
+
+test "random clicks and reloads never break the page" {
+  set_time_limit(120s)
+  open_tab("/").run_random_steps(150)
+}

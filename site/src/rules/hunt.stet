@@ -43,6 +43,11 @@ pub fn Hunt.new(fault: Fault) -> Hunt {
 pub fn Hunt.play(edit self, move: Move) {
   claim @fault == old @fault
   claim if old @verdict is not none { identical(self, old self) }
+  claim if old @verdict is none and move is :measure(mode, red, black) {
+    any entry in @notebook.entries {
+      entry.reading.check == Check { setup: old @setup, method: :meter(mode, red, black) }
+    }
+  }
 
   if @verdict is not none { return }
   match move {
