@@ -16,7 +16,8 @@
 }
 
 /* The workshop is always dark, so that a dim bulb can be told from a dead one. */
-:root, .dark {
+html, body { background: #151b23 }
+.dark {
   --background: #151b23;
   --card: #1a232e;
   --popover: #1f2935;
