@@ -40,7 +40,12 @@ pub view DebriefScreen(ending: Ending) {
 
   <div class="bench">
     <Replay entry={@notebook.entries[@step]} is_complaint={@step == 0} truth={ending.fault}/>
-    <SuspectBoard notebook={@notebook} step={@step} truth={ending.fault}/>
+    <SuspectBoard
+      notebook={@notebook}
+      step={@step}
+      truth={ending.fault}
+      on.select={stop_at(value)}
+    />
   </div>
   <aside class="clipboard">
     <VerdictCard ending={ending} notebook={game.current.notebook} coached={@coached}/>

@@ -140,3 +140,13 @@ test "the replay shows a bad ground's current feeding back, and the hunt doesn't
   expect tab.count(css(".current:not(.backward)[data-part=right_tail_bulb]")) == 1
   expect tab.count(css(".current[data-part=brown_front]")) == 0
 }
+
+test "the arrows step through the replay, and stop at its ends" {
+  tab = finish_a_hunt()
+  expect tab.is_disabled("Previous check")
+  for _ in 0..3 { tab.click("Next check") }
+  expect summary(tab).starts_with("Check 3 ") and tab.is_disabled("Next check")
+  tab.click("Previous check")
+  wait(1m)
+  expect summary(tab).starts_with("Check 2 ")
+}

@@ -72,7 +72,8 @@ view DraggableProbe(probe: Probe, point: Point?, is_disabled: Bool) {
     class.fixed={is_disabled}
     aria-hidden="true"
   >
-    <path class="lead" d={lead_path(probe, @tip)}/>
+    // A live lead runs on past the diagram's edge, since its frame may be taller than it is.
+    <path class="lead" d="{lead_path(probe, @tip)} v{if is_disabled { 0 } else { 200 }}"/>
     if @drag is not none and layout.point_near(@tip) is some(target) {
       <circle class="landing" cx={spot_of(target).x} cy={spot_of(target).y} r="18"/>
     }
@@ -94,9 +95,9 @@ view DraggableProbe(probe: Probe, point: Point?, is_disabled: Bool) {
 // A lead leaves the back of its probe, and sags toward the meter's jack below the diagram.
 fn lead_path(probe: Probe, tip: Spot) -> Text {
   back = spot(tip.x - 22.0, tip.y + 83.0)
-  jack = spot(if probe == :black { 60.0 } else { 132.0 }, layout.height)
+  jack = spot(if probe == :black { 60.0 } else { 132.0 }, layout.height - 14.0)
   slack = 20.0 + (jack.y - back.y) * 0.6
   leaving = spot(back.x - slack * 0.25, back.y + slack)
   arriving = spot(jack.x, jack.y - 30.0 - (back.x - jack.x).abs() * 0.12)
-  "M{back.x},{back.y} C{layout.points_text([leaving, arriving, jack])} v200"
+  "M{back.x},{back.y} C{layout.points_text([leaving, arriving, jack])}"
 }

@@ -1,5 +1,7 @@
 .board { display: grid; gap: 10px; margin-top: 14px }
-h3 { margin: 0; font-size: 1.05rem }
+header { display: flex; align-items: center; gap: 4px }
+header button { flex: none }
+h3 { margin: 0 0 0 8px; font-size: 1.05rem }
 ul { margin: 0; padding: 0; list-style: none }
 
 .suspects { display: grid; grid-template-columns: repeat(auto-fill, minmax(min(205px, 45%), 1fr)); gap: 8px }

@@ -1,14 +1,33 @@
 // The list of suspects as it stood after one reading, with what each would have made it show.
+import icons { Icon }
 import ../circuit/faults { Fault }
 import ../circuit/readings { outcome_of }
 import ../rules/notebook { Entry, Notebook }
 import ../wording
 
-pub view SuspectBoard(notebook: Notebook, step: Int, truth: Fault) {
+pub view SuspectBoard(notebook: Notebook, step: Int, truth: Fault, on.select: Int) {
   (complaint, entry) = (notebook.entries[0], notebook.entries[step])
 
   <section class="board" aria-label="Suspects">
-    <h3 aria-live="polite">{summary(entry, step)}</h3>
+    <header>
+      <button
+        class="icon"
+        aria-label="Previous check"
+        disabled={step == 0}
+        on.click={on.select(step - 1)}
+      >
+        <Icon name={icons.chevron_left}/>
+      </button>
+      <button
+        class="icon"
+        aria-label="Next check"
+        disabled={step + 1 == notebook.entries.size}
+        on.click={on.select(step + 1)}
+      >
+        <Icon name={icons.chevron_right}/>
+      </button>
+      <h3 aria-live="polite">{summary(entry, step)}</h3>
+    </header>
     <ul class="suspects">
       for fault in complaint.left key fault.label() {
         <SuspectCard fault={fault} entry={entry} is_true={fault == truth}/>
