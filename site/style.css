@@ -28,6 +28,9 @@ html, body { background: #151b23 }
   --border: #33404f;
 }
 
+/* A test point's name hangs over the next point down, and mustn't take its click. */
+.floating-panel { pointer-events: none }
+
 .eyebrow {
   margin: 0;
   color: var(--chalk);

@@ -191,3 +191,14 @@ test "random clicks and reloads never break the page" {
   set_time_limit(120s)
   open_tab("/").run_random_steps(150)
 }
+
+test "a point's name doesn't get in the way of the point below it" {
+  tab = open_tab("/")
+  tab.hover("Junction, green")
+  wait(1s)
+  expect tab.texts(css("[role=tooltip]")) == ["Junction, green"]
+  tab.point_at(css("#diagram"), 620, 284)
+  tab.pointer_down()
+  tab.pointer_up()
+  expect probes(tab)[0] == "Junction, brown"
+}
