@@ -202,3 +202,12 @@ test "a point's name doesn't get in the way of the point below it" {
   tab.pointer_up()
   expect probes(tab)[0] == "Junction, brown"
 }
+
+test "switches and connectors are drawn as they stand" {
+  tab = open_tab("/")
+  tab.click("Tail switch")
+  tab.click("Right lamp connector")
+  expect tab.count(css(".blade.open")) == 1
+  expect tab.count(css("[aria-label='Tail switch'] .blade.open")) == 1
+  expect tab.texts(css("[aria-label$='connector'] text")) == ["Unplug", "Plug in", "Unplug"]
+}

@@ -150,3 +150,31 @@ test "the arrows step through the replay, and stop at its ends" {
   wait(1m)
   expect summary(tab).starts_with("Check 2 ")
 }
+
+test "each kind of fault is marked where it is" {
+  tab = open_tab("/")
+
+  // These are on the rear yellow wire, the left ground bolt and the right brown pigtail.
+  for place in ["translate(675 440)", "translate(1100 350)", "translate(905 180)"] {
+    answer(tab, "Break", "Broken hinge strap")
+    expect tab.attribute(css(".marker.culprit"), "transform") == place
+    tab.click("Next trailer")
+  }
+}
+
+test "a short's complaint is replayed with its fuse blown" {
+  tab = open_tab("/")
+  skip_trailers(tab, 2)
+  answer(tab, "Short", "Shorted brown harness wire")
+  expect tab.is_visible("Blown!") and lamps(tab) == "dark dark dark dark"
+}
+
+test "the faults that never fit the complaint are listed at every step" {
+  tab = finish_a_hunt()
+  select_step(tab, 1)
+  tab.click(css("summary"))
+  expect tab.is_visible("The 43 faults that never fit the complaint")
+  listed = tab.texts(css(".never li"))
+  expect listed.size == 43 and listed.has("Broken hinge strap")
+  expect not listed.has("Broken left turn switch")
+}
