@@ -20,7 +20,7 @@ pub fn best_hint(suspects: [Fault], setup: Setup) -> Hint? {
 }
 
 // Whichever suspect is the true fault, the hint crosses something off and doesn't blow the fuse.
-spec fn is_sound(hint: Hint, suspects: [Fault]) -> Bool {
+pub spec fn is_sound(hint: Hint, suspects: [Fault]) -> Bool {
   every truth in suspects {
     shown = outcome_of(truth, hint.check)
     left = suspects.count(suspect => agree(outcome_of(suspect, hint.check), shown))

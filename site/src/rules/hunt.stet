@@ -49,6 +49,8 @@ pub fn Hunt.play(edit self, move: Move) {
     }
   }
 
+  claim if old @verdict is none and move is :accuse(accused) { @verdict == @judge(accused) }
+
   if @verdict is not none { return }
   match move {
     :arrange(setup) => @arrange(setup)
@@ -63,11 +65,16 @@ pub fn Hunt.lamps(self) -> Outcome { @observe(:look).outcome }
 
 pub fn Hunt.ending(self) -> Ending? {
   claim (result is none) == (@verdict is none)
+  claim if result is some(ending) { ending.fault == @fault and @verdict == ending.verdict }
 
   Ending { fault: @fault, verdict: try @verdict }
 }
 
-pub fn Hunt.hint(self) -> Hint? { coach.best_hint(@notebook.suspects, @setup) }
+pub fn Hunt.hint(self) -> Hint? {
+  claim if result is some(hint) { coach.is_sound(hint, @notebook.suspects) }
+
+  coach.best_hint(@notebook.suspects, @setup)
+}
 
 // Hints use only what the trainee could know: two hunts that look the same to him get the same
 // hint, whatever their faults are.
