@@ -1,0 +1,156 @@
+import json
+import test_tabs { BrowserTab, css, open_tab }
+import ../circuit/wiring { Connector, Switch }
+import ../page_helpers { display, probes, skip_trailers }
+import ../rules/course { Course }
+import ../rules/hunt { Hunt }
+
+with test_tabs
+
+fn open_trailer(number: Int, clicks: [Str]) -> BrowserTab {
+  tab = open_tab("/")
+  skip_trailers(tab, number - 1)
+  for target in clicks { tab.click(target) }
+  tab
+}
+
+fn ask(tab: BrowserTab) {
+  tab.click("Hint")
+  tab.click("Suggest a check")
+}
+
+fn words(tab: BrowserTab) -> Text { tab.texts(css(".suggestion")).join(" ") }
+
+fn saved_hunt(tab: BrowserTab) -> Hunt {
+  json.decode<Course>(tab.stored(:local, "course") else `{}`).current_hunt()
+}
+
+fn suspects_left(tab: BrowserTab) -> Int { saved_hunt(tab).notebook.suspects.size }
+
+fn is_fuse_good(tab: BrowserTab) -> Bool { tab.is_visible("10 A fuse") }
+
+// Does just what the suggestion says, in its order, and knows nothing else about the check.
+fn follow_by_hand(tab: BrowserTab) {
+  for sentence in words(tab).split('.') {
+    if not sentence.is_blank() { obey(tab, sentence.trim()) }
+  }
+}
+
+fn obey(tab: BrowserTab, sentence: Str) {
+  switches = Switch.all.map(switch => Text(switch.label))
+  connectors = Connector.all.map(connector => Text(connector.label))
+  verb = sentence.cut(' ').0
+  match verb {
+    "Turn" => {
+      names = if sentence.contains("all the") { switches } else { named_in(sentence, switches) }
+      for name in names { work(tab, "{name} switch", sentence.ends_with(" on")) }
+    }
+    "Plug" | "Unplug" => {
+      for name in named_in(sentence, connectors) { work(tab, "{name} connector", verb == "Plug") }
+    }
+    "Replace" | "Then" => {
+      tab.click("Replace the blown fuse")
+      expect is_fuse_good(tab)
+    }
+    "Read" => {
+      (red, black) = after(sentence, " with red on ").cut_text(" and black on ")
+      tab.click(if sentence.starts_with("Read ohms") { "Ohms" } else { "Volts" })
+      tab.right_click(black else panic("the black probe has no place"))
+      tab.click(red)
+    }
+    "Watch" => {}
+    else => {
+      // This is a setup, such as "Tail on, left lamp unplugged".
+      for name in switches {
+        is_on = sentence.starts_with("All switches on") or named_in(sentence, switches).has(name)
+        if tab.attribute("{name} switch", "aria-pressed") != "{is_on}" {
+          work(tab, "{name} switch", is_on)
+        }
+      }
+
+      for name in named_in(sentence, connectors) {
+        if tab.attribute("{name} connector", "aria-pressed") == "true" {
+          work(tab, "{name} connector", false)
+        }
+      }
+    }
+  }
+}
+
+// He's never told to do what's already done, or what blows the fuse.
+fn work(tab: BrowserTab, control: Str, is_closing: Bool) {
+  was_fuse_good = is_fuse_good(tab)
+  tab.click(control)
+  expect tab.attribute(control, "aria-pressed") == "{is_closing}"
+  expect is_fuse_good(tab) == was_fuse_good
+}
+
+// These come in the sentence's order.
+fn named_in(sentence: Str, names: [Text]) -> List<Text> {
+  lower = sentence.lower_ascii()
+  named = names.filter(name => lower.contains(name.lower_ascii()))
+  named.sorted_by(name => lower.cut_text(name.lower_ascii()).0.size)
+}
+
+fn after(sentence: Str, mark: Str) -> Text {
+  sentence.cut_text(mark).1 else panic("the sentence isn't understood")
+}
+
+test "a suggestion says to plug the trailer back in" {
+  tab = open_trailer(1, ["Trailer connector"])
+  ask(tab)
+  expect words(tab).starts_with("Plug the trailer back in. Read volts")
+  follow_by_hand(tab)
+  expect probes(tab) == ["Junction, yellow", "Battery −"]
+  expect display(tab) == "12.51 V" and suspects_left(tab) == 4
+}
+
+test "the steps follow the bench, while the check holds still" {
+  check = "Read volts with red on Junction, yellow and black on Battery −."
+  tab = open_trailer(1, [])
+  ask(tab)
+  expect words(tab) == check
+  tab.click("Trailer connector")
+  tab.click("Left lamp connector")
+  expect words(tab) == "Plug the trailer and the left lamp back in. {check}"
+  tab.click("Trailer connector")
+  expect words(tab) == "Plug the left lamp back in. {check}"
+}
+
+test "a suggestion says to plug a lamp back in" {
+  tab = open_trailer(2, ["Left lamp connector"])
+  ask(tab)
+  expect words(tab).starts_with("Plug the left lamp back in. Read volts")
+  follow_by_hand(tab)
+  expect probes(tab) == ["Left ground lug", "Battery −"]
+  expect display(tab) == "5.69 V" and suspects_left(tab) == 1
+}
+
+test "a lamp that the check doesn't need stays unplugged" {
+  tab = open_trailer(2, ["Right lamp connector"])
+  ask(tab)
+  expect tab.has_text(css(".coach"), "All switches on, right lamp unplugged")
+  expect not words(tab).contains("back in")
+  follow_by_hand(tab)
+  expect tab.attribute("Right lamp connector", "aria-pressed") == "false"
+  expect probes(tab) == ["Left ground lug", "Battery −"]
+  expect display(tab) == "5.69 V" and suspects_left(tab) == 1
+}
+
+test "the fuse is replaced once the rest of the bench is ready" {
+  tab = open_trailer(3, ["Right lamp connector"])
+  ask(tab)
+  expect words(tab)
+    .starts_with("Turn all the switches off. Plug the right lamp back in. Replace the fuse.")
+  follow_by_hand(tab)
+  expect probes(tab) == ["Junction, brown", "Frame"]
+  expect display(tab) == "0.1 Ω" and is_fuse_good(tab) and suspects_left(tab) == 3
+}
+
+test "the switches go off before a short is plugged back in" {
+  tab = open_trailer(3, ["Trailer connector", "Replace the blown fuse"])
+  ask(tab)
+  expect words(tab).starts_with("Turn all the switches off. Plug the trailer back in.")
+  follow_by_hand(tab)
+  expect display(tab) == "0.1 Ω" and is_fuse_good(tab) and suspects_left(tab) == 3
+}
