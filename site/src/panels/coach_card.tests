@@ -1,9 +1,11 @@
 import json
 import test_tabs { BrowserTab, css, open_tab }
+import ../circuit/faults { Fault }
 import ../circuit/wiring { Connector, Switch }
 import ../page_helpers { display, probes, skip_trailers }
 import ../rules/course { Course }
 import ../rules/hunt { Hunt }
+import ../wording
 
 with test_tabs
 
@@ -153,4 +155,58 @@ test "the switches go off before a short is plugged back in" {
   expect words(tab).starts_with("Turn all the switches off. Plug the trailer back in.")
   follow_by_hand(tab)
   expect display(tab) == "0.1 Ω" and is_fuse_good(tab) and suspects_left(tab) == 3
+}
+
+type Fiddle = flip(Switch) | toggle(Connector) | replace_fuse
+
+fn fiddle(tab: BrowserTab, fiddles: [Fiddle]) {
+  for one in fiddles {
+    match one {
+      :flip(switch) => tab.click("{switch.label} switch")
+      :toggle(connector) => tab.click("{connector.label} connector")
+      :replace_fuse => if not is_fuse_good(tab) { tab.click("Replace the blown fuse") }
+    }
+  }
+}
+
+fn open_trailer_with(fault: Fault) -> BrowserTab {
+  var course = Course { moves: [:give_up] }
+  while course.current_hunt().ending()?.fault != fault {
+    course.move_on()
+    course.moves.push(:give_up)
+  }
+
+  tab = open_tab("/")
+  tab.store(:local, "course", json.encode(Course { finished: course.finished }))
+  tab
+}
+
+// "About" allows half a volt or one ohm.
+fn is_about(shown: Str, listed: Str) -> Bool {
+  ((number, unit), (listed_number, listed_unit)) = (shown.cut(' '), listed.cut(' '))
+  (some(a), some(b)) = (number.to_float(), listed_number.to_float()) else return shown == listed
+  unit == listed_unit and (a - b).abs() <= if unit == "V" { 0.5 } else { 1.0 }
+}
+
+test "on any bench, a suggestion's words lead to an outcome that it lists, and narrow the search" (
+  fault: Fault,
+  before_asking: List<Fiddle>,
+  after_asking: List<Fiddle>,
+) {
+  set_time_limit(120s)
+  tab = open_trailer_with(fault)
+  fiddle(tab, before_asking)
+  while suspects_left(tab) > 1 {
+    suspects = suspects_left(tab)
+    ask(tab)
+    fiddle(tab, after_asking)
+    if suspects_left(tab) < suspects { continue }
+
+    listed = tab.texts(css(".branches b"))
+    is_look = words(tab).ends_with("Watch the lamps.")
+    follow_by_hand(tab)
+    shown = if is_look { wording.outcome_text(saved_hunt(tab).lamps()) } else { display(tab) }
+    expect listed.any(outcome => is_about(shown, outcome))
+    expect suspects_left(tab) < suspects
+  }
 }
