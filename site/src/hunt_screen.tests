@@ -35,8 +35,11 @@ test "a suggested check holds still until it's been made" {
   tab.click("Left turn switch")
   tab.click("Ohms")
   tab.right_click("Frame")
-  expect tab.texts(css(".suggestion"))
-    == ["All switches on. Read volts with red on Junction, yellow and black on Battery −."]
+  expect tab.texts(css(".suggestion li")) == [
+    "Turn the left turn switch on.",
+    "Read volts with red on Junction, yellow and black on Battery −.",
+  ]
+  expect tab.texts(css(".coach .setup")) == ["All switches on:"]
   expect tab.texts(css(".branches li"))
     == ["About 0.10 V would fit 3 of them.", "About 12.51 V would fit 4 of them."]
   expect tab.attribute(css(".target.red"), "cx") == "620"
@@ -132,7 +135,11 @@ test "a hint that needs a new fuse says so, and doesn't blow it" {
   skip_trailers(tab, 2)
   tab.click("Hint")
   tab.click("Suggest a check")
-  expect tab.has_text(css(".suggestion"), "All switches off. Then replace the fuse. Read ohms")
+  expect tab.texts(css(".suggestion li")) == [
+    "Turn all the switches off.",
+    "Replace the fuse.",
+    "Read ohms with red on Junction, brown and black on Frame.",
+  ]
   tab.click("Do it for me")
   expect tab.is_visible("10 A fuse") and display(tab) == "0.1 Ω"
 }

@@ -2,6 +2,7 @@
 import ./circuit/readings { Glow, Method, Outcome }
 import ./circuit/setup { Setup }
 import ./circuit/wiring { Bulb, Connector, Switch }
+import ./rules/steps { Step }
 
 pub fn outcome_text(outcome: Outcome) -> Text {
   match outcome {
@@ -38,6 +39,31 @@ pub fn setup_text(setup: Setup) -> Text {
   if setup.is_fuse_blown { phrases.push("fuse blown") }
   in_sentence_case(phrases.join(", "))
 }
+
+// A step reads as in "Plug", "the trailer", " back in.".
+data Phrase { verb: Text, thing: Text, ending: Text }
+
+// Steps of one kind that come together share a sentence.
+pub fn step_sentences(steps: [Step]) -> List<Text> {
+  phrases = steps.map(phrase_for)
+  phrases.chunks_by(phrase => (phrase.verb, phrase.ending)).map(alike => {
+    things = alike.map(phrase => phrase.thing)
+    named = if things == Switch.all.map(switch_name) { "all the switches" } else { listed(things) }
+    in_sentence_case("{alike[0].verb} {named}{alike[0].ending}")
+  })
+}
+
+fn phrase_for(step: Step) -> Phrase {
+  match step {
+    :turn_off(switch) => Phrase { verb: "Turn", thing: switch_name(switch), ending: " off." }
+    :turn_on(switch) => Phrase { verb: "Turn", thing: switch_name(switch), ending: " on." }
+    :unplug(which) => Phrase { verb: "Unplug", thing: "the {which.label}", ending: "." }
+    :plug_in(which) => Phrase { verb: "Plug", thing: "the {which.label}", ending: " back in." }
+    :replace_fuse => Phrase { verb: "Replace", thing: "the fuse", ending: "." }
+  }
+}
+
+fn switch_name(switch: Switch) -> Text { "the {switch.label} switch" }
 
 fn lamps_text(lamps: Outcome) -> Text {
   var phrases = List<Text>()

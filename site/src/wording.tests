@@ -19,3 +19,15 @@ test "a setup says what's on, what's unplugged and whether the fuse has gone" {
     == "Right turn and left turn on, left lamp unplugged"
   expect setup_text(Setup { ..all_off, is_fuse_blown: true }) == "All switches off, fuse blown"
 }
+
+test "steps keep their order, and those of one kind share a sentence" {
+  expect step_sentences([]) == []
+  expect step_sentences([:turn_off(:right_turn), :turn_off(:tail), :turn_on(:left_turn)])
+    == ["Turn the right turn switch and the tail switch off.", "Turn the left turn switch on."]
+  expect step_sentences([:unplug(:left_lamp), :plug_in(:trailer), :replace_fuse])
+    == ["Unplug the left lamp.", "Plug the trailer back in.", "Replace the fuse."]
+  expect step_sentences(Switch.all.map(switch => Step.turn_on(switch)))
+    == ["Turn all the switches on."]
+  expect step_sentences(Connector.all.map(connector => Step.plug_in(connector)))
+    == ["Plug the trailer, the right lamp and the left lamp back in."]
+}

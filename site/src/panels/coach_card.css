@@ -10,5 +10,6 @@
 header { display: flex; align-items: center; justify-content: space-between; width: 100% }
 h3 { margin: 0; color: var(--suspect); font-size: 0.95rem }
 button:not(.ghost) { background: var(--suspect); color: #0b1118 }
-p, ul { margin: 0 }
-ul { padding-left: 18px }
+p, ol, ul { margin: 0 }
+ol, ul { padding-left: 18px }
+.setup { color: var(--chalk); font-size: 0.82rem }

@@ -32,18 +32,19 @@ pub view CoachCard(suspects: [Fault]) {
 }
 
 view Suggestion(hint: Hint, suspects: [Fault]) {
-  <p class="suggestion">
-    "{wording.setup_text(hint.check.setup)}. "
-    if game.current.setup.is_fuse_blown and not hint.check.setup.is_fuse_blown {
-      "Then replace the fuse. "
-    }
-    match hint.check.method {
-      :look => "Watch the lamps."
-      :meter(mode, red, black) => {
-        "Read {mode.name} with red on " <b>{red.label}</b> " and black on " <b>{black.label}</b> "."
+  <ol class="suggestion">
+    for sentence in wording.step_sentences(game.current.steps_for(hint)) { <li>{sentence}</li> }
+    <li>
+      match hint.check.method {
+        :look => "Watch the lamps."
+        :meter(mode, red, black) => {
+          "Read {mode.name} with red on " <b>{red.label}</b>
+          " and black on " <b>{black.label}</b> "."
+        }
       }
-    }
-  </p>
+    </li>
+  </ol>
+  <p class="setup">"{wording.setup_text(hint.check.setup)}:"</p>
   <ul class="branches">
     for i, branch in coach.branches(hint.check, suspects) key i {
       <li>

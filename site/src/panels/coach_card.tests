@@ -21,7 +21,7 @@ fn ask(tab: BrowserTab) {
   tab.click("Suggest a check")
 }
 
-fn words(tab: BrowserTab) -> Text { tab.texts(css(".suggestion")).join(" ") }
+fn words(tab: BrowserTab) -> Text { tab.texts(css(".suggestion li")).join(" ") }
 
 fn saved_hunt(tab: BrowserTab) -> Hunt {
   json.decode<Course>(tab.stored(:local, "course") else `{}`).current_hunt()
@@ -33,9 +33,7 @@ fn is_fuse_good(tab: BrowserTab) -> Bool { tab.is_visible("10 A fuse") }
 
 // Does just what the suggestion says, in its order, and knows nothing else about the check.
 fn follow_by_hand(tab: BrowserTab) {
-  for sentence in words(tab).split('.') {
-    if not sentence.is_blank() { obey(tab, sentence.trim()) }
-  }
+  for sentence in tab.texts(css(".suggestion li")) { obey(tab, sentence.cut('.').0) }
 }
 
 fn obey(tab: BrowserTab, sentence: Str) {
@@ -50,7 +48,7 @@ fn obey(tab: BrowserTab, sentence: Str) {
     "Plug" | "Unplug" => {
       for name in named_in(sentence, connectors) { work(tab, "{name} connector", verb == "Plug") }
     }
-    "Replace" | "Then" => {
+    "Replace" => {
       tab.click("Replace the blown fuse")
       expect is_fuse_good(tab)
     }
@@ -61,21 +59,7 @@ fn obey(tab: BrowserTab, sentence: Str) {
       tab.click(red)
     }
     "Watch" => {}
-    else => {
-      // This is a setup, such as "Tail on, left lamp unplugged".
-      for name in switches {
-        is_on = sentence.starts_with("All switches on") or named_in(sentence, switches).has(name)
-        if tab.attribute("{name} switch", "aria-pressed") != "{is_on}" {
-          work(tab, "{name} switch", is_on)
-        }
-      }
-
-      for name in named_in(sentence, connectors) {
-        if tab.attribute("{name} connector", "aria-pressed") == "true" {
-          work(tab, "{name} connector", false)
-        }
-      }
-    }
+    else => panic("the sentence isn't understood")
   }
 }
 
@@ -159,6 +143,9 @@ test "the switches go off before a short is plugged back in" {
 
 type Fiddle = flip(Switch) | toggle(Connector) | replace_fuse
 
+// Seven clicks are enough to get any setup.
+type Fiddles = List<Fiddle> where it.size <= 7
+
 fn fiddle(tab: BrowserTab, fiddles: [Fiddle]) {
   for one in fiddles {
     match one {
@@ -190,8 +177,8 @@ fn is_about(shown: Str, listed: Str) -> Bool {
 
 test "on any bench, a suggestion's words lead to an outcome that it lists, and narrow the search" (
   fault: Fault,
-  before_asking: List<Fiddle>,
-  after_asking: List<Fiddle>,
+  before_asking: Fiddles,
+  after_asking: Fiddles,
 ) {
   set_time_limit(120s)
   tab = open_trailer_with(fault)

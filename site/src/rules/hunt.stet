@@ -6,6 +6,7 @@ import ../circuit/setup { Setup, all_on }
 import ../circuit/wiring { Point }
 import ./coach { Hint }
 import ./notebook { Notebook }
+import ./steps { Step }
 
 pub type Move =
   | arrange(Setup)
@@ -76,11 +77,15 @@ pub fn Hunt.hint(self) -> Hint? {
   coach.best_hint(@notebook.suspects, @setup)
 }
 
+// What's still to be changed on the bench before the hint's check can be made.
+pub fn Hunt.steps_for(self, hint: Hint) -> List<Step> { steps.between(@setup, hint.check.setup) }
+
 // Hints use only what the trainee could know: two hunts that look the same to him get the same
-// hint, whatever their faults are.
-pub proof fn hints_ignore_the_fault(one: Hunt, other: Hunt) {
+// hint and the same steps, whatever their faults are.
+pub proof fn hints_ignore_the_fault(one: Hunt, other: Hunt, showing: Hint) {
   require identical(one.notebook, other.notebook) and identical(one.setup, other.setup)
   claim identical(one.hint(), other.hint())
+  claim identical(one.steps_for(showing), other.steps_for(showing))
 }
 
 // The notebook of someone who follows every hint.
