@@ -119,6 +119,19 @@ test "a short blows each new fuse until it's unplugged" {
     == ["Right turn and right tail dead", "The fuse blows"]
 }
 
+test "a click in a tab that's behind doesn't blow the fuse that another has just put in" {
+  tab = open_tab("/")
+  skip_trailers(tab, 2)
+  tab.click("Trailer connector")
+  blown = tab.stored(:local, "course")
+  tab.click("Replace the blown fuse")
+  replaced = tab.stored(:local, "course")
+  tab.store(:local, "course", blown)
+  tab.store(:local, "course", replaced, is_heard: false)
+  tab.click("Tail switch")
+  expect tab.is_visible("10 A fuse")
+}
+
 test "saved text that can't be read starts the course again" {
   tab = open_tab("/")
   tab.store(:local, "course", `{"moves": [7]}`)

@@ -141,6 +141,41 @@ test "the switches go off before a short is plugged back in" {
   expect display(tab) == "0.1 Ω" and is_fuse_good(tab) and suspects_left(tab) == 3
 }
 
+test "a check that counted on a blown fuse gives way once a new one holds" {
+  tab = open_trailer(3, ["Trailer connector"])
+  ask(tab)
+  tab.click("Replace the blown fuse")
+  renewed = tab.texts(css(".coach"))
+  tab.click("Do it for me")
+  expect is_fuse_good(tab)
+  expect display(tab) == "0.1 Ω" and suspects_left(tab) == 3
+
+  tab.store(:local, "course", none)
+  asked_later = open_trailer(3, ["Trailer connector", "Replace the blown fuse"])
+  ask(asked_later)
+  expect renewed == asked_later.texts(css(".coach"))
+}
+
+test "a fuse that blows at once changes no check, and the check that takes over holds still" {
+  tab = open_trailer(3, ["Trailer connector"])
+  ask(tab)
+  for target in ["Trailer connector", "Replace the blown fuse"] { tab.click(target) }
+  expect words(tab).starts_with("Unplug the trailer.") and not words(tab).contains("fuse")
+
+  // It makes no difference which tab he changes the bench in.
+  other = open_tab("/")
+  for target in ["Trailer connector", "Replace the blown fuse"] { other.click(target) }
+  expect words(tab).starts_with("Turn all the switches off. Plug the trailer back in.")
+  for switch in Switch.all { tab.click("{switch.label} switch") }
+  expect words(tab).starts_with("Plug the trailer back in.")
+
+  // The first check doesn't come back when the fuse blows again.
+  for switch in Switch.all { tab.click("{switch.label} switch") }
+  for _ in 0..2 { tab.click("Trailer connector") }
+  expect words(tab)
+    .starts_with("Turn all the switches off. Plug the trailer back in. Replace the fuse.")
+}
+
 type Fiddle = flip(Switch) | toggle(Connector) | replace_fuse
 
 // Seven clicks are enough to get any setup.
