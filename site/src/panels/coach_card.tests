@@ -191,14 +191,14 @@ fn fiddle(tab: BrowserTab, fiddles: [Fiddle]) {
   }
 }
 
-fn open_trailer_with(fault: Fault) -> BrowserTab {
+fn open_trailer_with(fault: Fault, browser: Str = "tab") -> BrowserTab {
   var course = Course { moves: [:give_up] }
   while course.current_hunt().ending()?.fault != fault {
     course.move_on()
     course.moves.push(:give_up)
   }
 
-  tab = open_tab("/")
+  tab = open_tab("/", browser: browser)
   tab.store(:local, "course", json.encode(Course { finished: course.finished }))
   tab
 }
@@ -231,4 +231,24 @@ test "on any bench, a suggestion's words lead to an outcome that it lists, and n
     expect listed.any(outcome => is_about(shown, outcome))
     expect suspects_left(tab) < suspects
   }
+}
+
+test "\"Do it for me\" leaves the bench, the meter and the notebook as following the words does" {
+  fault = each(Fault.broken(:yellow_rear), :corroded(:left_bolt), :shorted(:right_brown_pigtail))
+  pulled = each(Connector.all)
+  then = each(Fiddle.flip(:tail), :toggle(:trailer), :toggle(:left_lamp), :replace_fuse)
+  (by_hand, helped) = (open_trailer_with(fault), open_trailer_with(fault, browser: "other"))
+  for tab in [by_hand, helped] {
+    fiddle(tab, [:toggle(pulled)])
+    ask(tab)
+    fiddle(tab, [then])
+  }
+
+  if not helped.is_visible("Do it for me") { return }
+  follow_by_hand(by_hand)
+  helped.click("Do it for me")
+  expect saved_hunt(helped) == saved_hunt(by_hand)
+  expect helped.texts(css(".meter")) == by_hand.texts(css(".meter"))
+  pressed = css(".meter [aria-pressed=true]")
+  expect helped.texts(pressed) == by_hand.texts(pressed)
 }

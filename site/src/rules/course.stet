@@ -25,6 +25,15 @@ pub fn Course.current_hunt(self) -> Hunt {
   current
 }
 
+pub fn Course.play(edit self, move: Move) {
+  // Only the circuit can blow a fuse, so no move is taken that says a good one is blown.
+  claim if @moves != old @moves and move is :arrange(setup) and setup.is_fuse_blown {
+    (old @current_hunt()).setup.is_fuse_blown
+  }
+
+  @moves.push(move)
+}
+
 // These include the current hunt, as soon as it's over.
 pub fn Course.scores(self) -> List<Score> {
   latest = score_of(@current_hunt()) else return @finished

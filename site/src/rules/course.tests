@@ -1,3 +1,6 @@
+import ../circuit/setup { Setup }
+import ../circuit/trailer { Trailer }
+
 test "each round of 50 trailers has every fault" {
   first = each(1, 51, 101)
   expect Set.of(List.filled_by(50, i => fault_of(first + i))).size == faults.all().size
@@ -11,4 +14,26 @@ test "the next trailer comes only once the hunt is over" {
   for _ in 0..2 { course.move_on() }
   ending = Ending { fault: :broken(:yellow_rear), verdict: :gave_up }
   expect course == Course { finished: [Score { ending, checks: 1, useful_checks: 0 }] }
+}
+
+test "whatever is played, a fuse blows only when too much current goes through it" (
+  trailers_skipped: u8,
+  moves: List<Move>,
+) {
+  var course = Course {}
+  for _ in 0..trailers_skipped % 50 {
+    course.play(:give_up)
+    course.move_on()
+  }
+
+  var bench = course.current_hunt().setup
+  for move in moves {
+    was_blown = bench.is_fuse_blown
+    course.play(move)
+    bench = course.current_hunt().setup
+    if bench.is_fuse_blown and not was_blown {
+      fault = fault_of(course.trailer_number())
+      expect Trailer(fault, Setup { ..bench, is_fuse_blown: false }).blows_fuse()
+    }
+  }
 }

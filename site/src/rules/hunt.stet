@@ -3,6 +3,7 @@
 import ../circuit/faults { Fault }
 import ../circuit/readings { Check, Method, Mode, Outcome, Reading, fits, outcome_of }
 import ../circuit/setup { Setup, all_on }
+import ../circuit/trailer { Trailer }
 import ../circuit/wiring { Point }
 import ./coach { Hint }
 import ./notebook { Notebook }
@@ -51,6 +52,14 @@ pub fn Hunt.play(edit self, move: Move) {
   }
 
   claim if old @verdict is none and move is :accuse(accused) { @verdict == @judge(accused) }
+
+  // A fuse blows only when too much current goes through it, or if the move itself says that it's
+  // blown, which Course.play has to rule out.
+  claim if @setup.is_fuse_blown and not old @setup.is_fuse_blown {
+    move is :arrange(setup)
+      and (setup.is_fuse_blown
+        or Trailer(@fault, Setup { ..@setup, is_fuse_blown: false }).blows_fuse())
+  }
 
   if @verdict is not none { return }
   match move {

@@ -20,7 +20,7 @@ pub fn stop_naming() { @being_named = none }
 pub fn play(move: Move) {
   // Another tab may just have moved on, and this move wasn't meant for its trailer.
   meant_for = @trailer_number
-  @saved.change(it => if it.trailer_number() == meant_for { it.moves.push(move) })
+  @saved.change(it => if it.trailer_number() == meant_for { it.play(move) })
 }
 
 pub fn next_trailer() { @saved.change(it => it.move_on()) }
