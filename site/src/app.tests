@@ -132,6 +132,21 @@ test "a click in a tab that's behind doesn't blow the fuse that another has just
   expect tab.is_visible("10 A fuse")
 }
 
+test "a saved hunt opens as it was left, even if one of its moves says that a good fuse is blown" {
+  tab = open_tab("/")
+  skip_trailers(tab, 2)
+  pulled = `"switches_on":[true,true,true],"connectors_plugged":[false,true,true]`
+  moves = [true, false, true]
+      .map(is_blown => `{"arrange":{` + pulled + `,"is_fuse_blown":` + "{is_blown}" + `}},`)
+      .join("")
+    + `{"measure":["ohms","junction_tail","frame"]}`
+  fresh = tab.stored(:local, "course") else panic("nothing was saved")
+  tab.store(:local, "course", fresh.replace(`"moves":[]`, `"moves":[` + moves + "]"))
+  tab.reload()
+  expect tab.texts(css(".notebook .outcome")) == ["0.1 Ω"]
+  expect tab.texts(css(".notebook .setup")) == ["All switches on, trailer unplugged, fuse blown"]
+}
+
 test "saved text that can't be read starts the course again" {
   tab = open_tab("/")
   tab.store(:local, "course", `{"moves": [7]}`)

@@ -144,7 +144,11 @@ test "the switches go off before a short is plugged back in" {
 test "a check that counted on a blown fuse gives way once a new one holds" {
   tab = open_trailer(3, ["Trailer connector"])
   ask(tab)
-  tab.click("Replace the blown fuse")
+  always(
+    () => tab.has_text(css(".coach"), "fuse blown") != is_fuse_good(tab),
+    () => tab.click("Replace the blown fuse"),
+  )
+
   renewed = tab.texts(css(".coach"))
   tab.click("Do it for me")
   expect is_fuse_good(tab)
@@ -216,6 +220,20 @@ test "on any bench, a suggestion's words lead to an outcome that it lists, and n
   after_asking: Fiddles,
 ) {
   set_time_limit(120s)
+  expect_good_advice(fault, before_asking, after_asking)
+}
+
+test "the words hold good on benches where they've gone wrong before" {
+  expect_good_advice(:broken(:positive_cable), [], [:toggle(:trailer)])
+  expect_good_advice(
+    :shorted(:left_brown_pigtail),
+    [:flip(:tail)],
+    [:toggle(:trailer), :replace_fuse],
+  )
+}
+
+// Follows one suggestion after another by hand, until the fault is found.
+fn expect_good_advice(fault: Fault, before_asking: [Fiddle], after_asking: [Fiddle]) {
   tab = open_trailer_with(fault)
   fiddle(tab, before_asking)
   while suspects_left(tab) > 1 {

@@ -14,6 +14,7 @@ pub data Branch { outcome: Outcome, left: Int }
 
 pub fn best_hint(suspects: [Fault], setup: Setup) -> Hint? {
   claim if result is some(hint) { is_sound(hint, suspects) }
+  claim if result is some(hint) { not hint.is_out_of_reach(setup) }
 
   hints = checks_to_try(suspects, setup).filter_map(check => weigh(check, suspects))
   hints.min_by(hint => (hint.most_left, hint.total_left))
@@ -26,6 +27,11 @@ pub spec fn is_sound(hint: Hint, suspects: [Fault]) -> Bool {
     left = suspects.count(suspect => agree(outcome_of(suspect, hint.check), shown))
     shown != :fuse_blew and left <= hint.most_left < suspects.size
   }
+}
+
+// Whether the check counts on a blown fuse, though the bench has a good one.
+pub fn Hint.is_out_of_reach(self, bench: Setup) -> Bool {
+  @check.setup.is_fuse_blown and not bench.is_fuse_blown
 }
 
 pub fn branches(check: Check, suspects: [Fault]) -> List<Branch> {
@@ -41,7 +47,7 @@ pub fn branches(check: Check, suspects: [Fault]) -> List<Branch> {
 
 // This is none for a check that might blow the fuse, or might tell nothing.
 fn weigh(check: Check, suspects: [Fault]) -> Hint? {
-  claim if result is some(hint) { is_sound(hint, suspects) }
+  claim if result is some(hint) { is_sound(hint, suspects) and hint.check == check }
 
   outcomes = suspects.map(suspect => outcome_of(suspect, check))
   if outcomes.has(:fuse_blew) { return none }
@@ -54,6 +60,8 @@ fn weigh(check: Check, suspects: [Fault]) -> Hint? {
 // The checks that a mechanic would think of. The earliest wins a tie, so those that need no
 // switching or unplugging come first.
 fn checks_to_try(suspects: [Fault], current: Setup) -> List<Check> {
+  claim every check in result { current.is_fuse_blown or not check.setup.is_fuse_blown }
+
   var checks = List<Check>()
   methods = Set.of([Method.look] + suspects.flat_map(methods_for))
   for setup in Set.of([current] + usual_setups()) {
@@ -68,6 +76,8 @@ fn checks_to_try(suspects: [Fault], current: Setup) -> List<Check> {
 }
 
 fn usual_setups() -> List<Setup> {
+  claim every setup in result { not setup.is_fuse_blown }
+
   [all_on, all_off]
     + Switch.all.map(switch => all_off.flipping(switch))
     + Connector.all.map(connector => all_off.toggling(connector))

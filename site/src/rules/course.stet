@@ -20,18 +20,34 @@ pub Course is Json
 pub fn Course.trailer_number(self) -> Int { @finished.size + 1 }
 
 pub fn Course.current_hunt(self) -> Hunt {
+  claim if leave_fuse_blown(@moves) { not result.has_fuse_to_lose() }
+
   var current = Hunt(fault_of(@trailer_number()))
-  for move in @moves { current.play(move) }
+  for count, move in @moves {
+    invariant if leave_fuse_blown(@moves[..count]) { not current.has_fuse_to_lose() }
+
+    current.play(move)
+  }
+
   current
 }
 
+// Only the circuit can blow a fuse, so a move that says a good one is blown is dropped. That's done
+// here, and not in Hunt.play, so that a saved hunt always replays as it went.
 pub fn Course.play(edit self, move: Move) {
-  // Only the circuit can blow a fuse, so no move is taken that says a good one is blown.
-  claim if @moves != old @moves and move is :arrange(setup) and setup.is_fuse_blown {
-    (old @current_hunt()).setup.is_fuse_blown
+  claim if (old self).current_hunt() returns current {
+    is_dropped = move.says_fuse_is_blown() and current.has_fuse_to_lose()
+    @moves == if is_dropped { old @moves } else { old @moves + [move] }
   }
 
+  // The hunt is slow to replay, so the moves are asked first.
+  is_news = move.says_fuse_is_blown() and not leave_fuse_blown(@moves)
+  if is_news and @current_hunt().has_fuse_to_lose() { return }
   @moves.push(move)
+}
+
+fn leave_fuse_blown(moves: [Move]) -> Bool {
+  moves.last_where(move => move is :arrange(_)) is some(latest) and latest.says_fuse_is_blown()
 }
 
 // These include the current hunt, as soon as it's over.

@@ -15,6 +15,8 @@ pub type Move =
   | accuse(Fault)
   | give_up
 
+pub fn Move.says_fuse_is_blown(self) -> Bool { self is :arrange(setup) and setup.is_fuse_blown }
+
 // A right answer is `proved` if it was the only suspect left, and `lucky` if it wasn't.
 pub type Verdict = proved | lucky | wrong(accused: Fault) | gave_up
 pub data Ending { fault: Fault, verdict: Verdict }
@@ -56,9 +58,8 @@ pub fn Hunt.play(edit self, move: Move) {
   // A fuse blows only when too much current goes through it, or if the move itself says that it's
   // blown, which Course.play has to rule out.
   claim if @setup.is_fuse_blown and not old @setup.is_fuse_blown {
-    move is :arrange(setup)
-      and (setup.is_fuse_blown
-        or Trailer(@fault, Setup { ..@setup, is_fuse_blown: false }).blows_fuse())
+    move.says_fuse_is_blown()
+      or Trailer(@fault, Setup { ..@setup, is_fuse_blown: false }).blows_fuse()
   }
 
   if @verdict is not none { return }
@@ -69,6 +70,9 @@ pub fn Hunt.play(edit self, move: Move) {
     :give_up => @verdict = :gave_up
   }
 }
+
+// Whether the fuse is good, and the hunt isn't over.
+pub fn Hunt.has_fuse_to_lose(self) -> Bool { @verdict is none and not @setup.is_fuse_blown }
 
 // How the lamps look now.
 pub fn Hunt.lamps(self) -> Outcome { @observe(:look).outcome }

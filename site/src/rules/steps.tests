@@ -1,5 +1,8 @@
 import ../circuit/faults
+import ../circuit/readings { agree }
 import ../circuit/trailer { Trailer }
+import ./coach
+import ./hunt { Hunt }
 
 fn every_setup() -> List<Setup> {
   var setups: List<Setup> = [setup.all_on, Setup { ..setup.all_on, is_fuse_blown: true }]
@@ -36,5 +39,43 @@ test "taking any step leaves the others as they were" {
         expect between(taken.applied_to(bench), wanted) == steps.filter(step => step != taken)
       }
     }
+  }
+}
+
+// Follows each hint step by step, until the fault is found.
+fn follow_hints(edit current: Hunt) {
+  while current.notebook.suspects.size > 1 {
+    suspects = copy current.notebook.suspects
+    hint = current.hint() else panic("there's no hint")
+    for step in current.steps_for(hint) {
+      next = step.applied_to(current.setup)
+      current.play(:arrange(next))
+      expect current.setup == next
+    }
+
+    expect current.setup == hint.check.setup
+    if hint.check.method is :meter(mode, red, black) { current.play(:measure(mode, red, black)) }
+    shown = current.notebook.recall(hint.check) else current.lamps()
+    expect coach.branches(hint.check, suspects).any(branch => agree(branch.outcome, shown))
+    expect current.notebook.suspects.size < suspects.size
+  }
+}
+
+test "from any setup, with any fault, each hint's steps give a listed outcome and narrow the search" {
+  set_time_limit(120s)
+  fault = each(faults.all())
+  for start in every_setup() {
+    var current = Hunt(fault)
+    if start.is_fuse_blown and not current.setup.is_fuse_blown { continue }
+    current.play(:arrange(start))
+    follow_hints(edit current)
+  }
+}
+
+test "step by step too, the hints find every fault within three checks" {
+  for fault in faults.all() {
+    var current = Hunt(fault)
+    follow_hints(edit current)
+    expect current.notebook.checks().size <= 3
   }
 }

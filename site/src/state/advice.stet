@@ -18,6 +18,13 @@ task forget {
   dismiss()
 }
 
+// A check that counted on a blown fuse can't be made once a new one holds, so it gives way.
+task renew {
+  run while @hint is some(showing) and showing.is_out_of_reach(game.current.setup)
+
+  ask_for_check()
+}
+
 pub fn ask() {
   @asked = Asked { hint: none, suspects: game.current.notebook.suspects }
 }
@@ -28,10 +35,16 @@ pub fn ask_for_check() {
 
 pub fn dismiss() { @asked = none }
 
+// This takes the steps one by one, so the lamps show all that they would if it were done by hand.
 pub fn follow() {
-  check = @hint?.check else return
-  game.play(:arrange(check.setup))
-  if check.method is :meter(mode, red, black) {
+  showing = @hint else return
+  var bench = game.current.setup
+  for step in game.current.steps_for(showing) {
+    bench = step.applied_to(bench)
+    game.play(:arrange(bench))
+  }
+
+  if showing.check.method is :meter(mode, red, black) {
     meter.turn_to(mode)
     meter.touch(:black, black)
     meter.touch(:red, red)
