@@ -180,6 +180,18 @@ test "a fuse that blows at once changes no check, and the check that takes over 
     .starts_with("Turn all the switches off. Plug the trailer back in. Replace the fuse.")
 }
 
+test "the black probe is moved before the red one touches down and takes the reading" {
+  check = "Read volts with red on Junction, yellow and black on Battery −."
+  tab = open_trailer(1, [])
+  ask(tab)
+  tab.right_click("Battery +")
+  expect words(tab) == "Move the black probe to Battery −. {check}"
+  tab.right_click("Battery −")
+  expect words(tab) == check
+  tab.click("Junction, yellow")
+  expect tab.texts(css(".notebook .outcome")) == ["12.51 V"]
+}
+
 type Fiddle = flip(Switch) | toggle(Connector) | replace_fuse
 
 // Seven clicks are enough to get any setup.
