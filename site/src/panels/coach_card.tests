@@ -1,7 +1,7 @@
 import json
 import test_tabs { BrowserTab, css, open_tab }
 import ../circuit/faults { Fault }
-import ../circuit/wiring { Connector, Switch }
+import ../circuit/wiring { Connector, Point, Switch }
 import ../page_helpers { display, probes, skip_trailers }
 import ../rules/course { Course }
 import ../rules/hunt { Hunt }
@@ -55,8 +55,10 @@ fn obey(tab: BrowserTab, sentence: Str) {
     "Read" => {
       (red, black) = after(sentence, " with red on ").cut_text(" and black on ")
       tab.click(if sentence.starts_with("Read ohms") { "Ohms" } else { "Volts" })
-      tab.right_click(black else panic("the black probe has no place"))
       tab.click(red)
+
+      // That took the reading, so it's too late to move the black probe.
+      expect probes(tab)[1] == black
     }
     "Watch" => {}
     else => panic("the sentence isn't understood")
@@ -192,7 +194,13 @@ test "the black probe is moved before the red one touches down and takes the rea
   expect tab.texts(css(".notebook .outcome")) == ["12.51 V"]
 }
 
-type Fiddle = flip(Switch) | toggle(Connector) | replace_fuse
+type Fiddle =
+  | flip(Switch)
+  | toggle(Connector)
+  | replace_fuse
+  | move_black(Point)
+  | touch_red(Point)
+  | choose_ohms
 
 // Seven clicks are enough to get any setup.
 type Fiddles = List<Fiddle> where it.size <= 7
@@ -203,6 +211,9 @@ fn fiddle(tab: BrowserTab, fiddles: [Fiddle]) {
       :flip(switch) => tab.click("{switch.label} switch")
       :toggle(connector) => tab.click("{connector.label} connector")
       :replace_fuse => if not is_fuse_good(tab) { tab.click("Replace the blown fuse") }
+      :move_black(point) => tab.right_click(point.label)
+      :touch_red(point) => tab.click(point.label)
+      :choose_ohms => tab.click("Ohms")
     }
   }
 }
