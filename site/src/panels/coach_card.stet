@@ -4,6 +4,7 @@ import ../circuit/faults { Fault }
 import ../rules/coach { Hint }
 import ../state/advice
 import ../state/game
+import ../state/meter
 import ../wording
 
 pub view CoachCard(suspects: [Fault]) {
@@ -34,6 +35,10 @@ pub view CoachCard(suspects: [Fault]) {
 view Suggestion(hint: Hint, suspects: [Fault]) {
   <ol class="suggestion">
     for sentence in wording.step_sentences(game.current.steps_for(hint)) { <li>{sentence}</li> }
+    // The meter reads as soon as the red probe touches down, so black has to be there first.
+    if hint.check.method is :meter(_, _, black) and meter.hookup.black != black {
+      <li>"Move the black probe to " <b>{black.label}</b> "."</li>
+    }
     <li>
       match hint.check.method {
         :look => "Watch the lamps."

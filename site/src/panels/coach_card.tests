@@ -52,6 +52,7 @@ fn obey(tab: BrowserTab, sentence: Str) {
       tab.click("Replace the blown fuse")
       expect is_fuse_good(tab)
     }
+    "Move" => tab.right_click(after(sentence, "the black probe to "))
     "Read" => {
       (red, black) = after(sentence, " with red on ").cut_text(" and black on ")
       tab.click(if sentence.starts_with("Read ohms") { "Ohms" } else { "Volts" })
@@ -248,6 +249,7 @@ test "on any bench, a suggestion's words lead to an outcome that it lists, and n
 
 test "the words hold good on benches where they've gone wrong before" {
   expect_good_advice(:broken(:positive_cable), [], [:toggle(:trailer)])
+  expect_good_advice(:corroded(:negative_cable), [], [:move_black(:right_lug)])
   expect_good_advice(
     :shorted(:left_brown_pigtail),
     [:flip(:tail)],
