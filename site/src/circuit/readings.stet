@@ -46,17 +46,44 @@ pub fn outcome_of(fault: Fault, check: Check) -> Outcome {
 
 // Whether a trailer with this fault could have given the reading.
 pub fn fits(fault: Fault, reading: Reading) -> Bool {
+  claim result == not contradict(outcome_of(fault, reading.check), reading.outcome)
+
   agree(outcome_of(fault, reading.check), reading.outcome)
 }
 
 pub fn agree(a: Outcome, b: Outcome) -> Bool {
   claim if a == b { result }
+  claim result == not contradict(a, b)
 
   match (a, b) {
     (:centivolts(x), :centivolts(y)) => (x - y).abs() <= leeway_centivolts
     (:deciohms(x), :deciohms(y)) => (x - y).abs() <= leeway_deciohms
     else => a == b
   }
+}
+
+// Two outcomes contradict each other if they differ by more than half a volt or one ohm, in any
+// bulb's glow, or in kind. This has its own figures, so that a slip in the leeways can't change it.
+spec fn contradict(a: Outcome, b: Outcome) -> Bool {
+  match (a, b) {
+    (:centivolts(x), :centivolts(y)) => x > y + 50 or y > x + 50
+    (:deciohms(x), :deciohms(y)) => x > y + 10 or y > x + 10
+    (:lamps(these), :lamps(those)) => these != those
+    (:fuse_blew, :fuse_blew) | (:open, :open) | (:powered, :powered) => false
+    else => true
+  }
+}
+
+// Whatever the leeways are, they can't blur what the field guide teaches: a live wire against a
+// dead one, and a short or a sound wire against corrosion or a bulb.
+pub proof fn plain_clues_count(low: i32, high: i32) {
+  claim if low <= 100 and high >= 1100 { not agree(:centivolts(low), :centivolts(high)) }
+  claim if low <= 5 and high >= 40 { not agree(:deciohms(low), :deciohms(high)) }
+}
+
+// If a check would clear one fault when the other is true, it would do so the other way round too.
+pub proof fn agreement_is_mutual(a: Outcome, b: Outcome) {
+  claim contradict(a, b) == contradict(b, a)
 }
 
 pub fn Outcome.glow(self, bulb: Bulb) -> Glow {
