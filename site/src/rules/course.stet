@@ -2,7 +2,9 @@
 import json { Json }
 import random
 import ../circuit/faults { Fault }
+import ../circuit/readings { Check }
 import ./hunt { Ending, Hunt, Move }
+import ./notebook { Notebook }
 
 // The first trailers show one fault of each kind, and then a ground that's lost altogether.
 const openers: List<Fault> = [
@@ -21,15 +23,32 @@ pub fn Course.trailer_number(self) -> Int { @finished.size + 1 }
 
 pub fn Course.current_hunt(self) -> Hunt {
   claim if leave_fuse_blown(@moves) { not result.has_fuse_to_lose() }
+  claim comes_from(@moves, result.notebook)
 
   var current = Hunt(fault_of(@trailer_number()))
   for count, move in @moves {
     invariant if leave_fuse_blown(@moves[..count]) { not current.has_fuse_to_lose() }
+    invariant comes_from(@moves, current.notebook)
 
     current.play(move)
   }
 
   current
+}
+
+// Each entry after the complaint is a measurement that one of the moves made, or a look at the
+// lamps on a bench that one of them set up.
+spec fn comes_from(moves: [Move], notebook: Notebook) -> Bool {
+  notebook.entries.size >= 1 and every step in 1..notebook.entries.size {
+    moves.has(move_for(notebook.entries[step].reading.check))
+  }
+}
+
+spec fn move_for(check: Check) -> Move {
+  match check.method {
+    :look => :arrange(check.setup)
+    :meter(mode, red, black) => :measure(mode, red, black)
+  }
 }
 
 // Only the circuit can blow a fuse, so a move that says a good one is blown is dropped. That's done

@@ -1,7 +1,7 @@
 // One search for one hidden fault. The fault is private to this file, which lets it out only
 // through readings until the hunt is over.
 import ../circuit/faults { Fault }
-import ../circuit/readings { Check, Method, Mode, Outcome, Reading, fits, outcome_of }
+import ../circuit/readings { Check, Method, Mode, Outcome, Reading, agree, fits, outcome_of }
 import ../circuit/setup { Setup, all_on }
 import ../circuit/trailer { Trailer }
 import ../circuit/wiring { Point }
@@ -34,12 +34,19 @@ pub type Hunt {
   // The true fault is never crossed off.
   claim @notebook.suspects.has(@fault)
   claim every entry in @notebook.entries { not entry.crossed_off.has(@fault) }
+  // Nothing changes the fault, or an entry once it's written.
+  claim every method {
+    @fault == old @fault and @notebook.goes_on_from(old @notebook)
+  }
 
 // A trailer arrives with everything switched on, so the first entry is the customer's complaint.
 pub fn Hunt.new(fault: Fault) -> Hunt {
-  claim result.fault == fault
+  claim result.fault == fault and result.verdict is none
+  claim result.notebook.entries.size == 1
+  claim result.notebook.entries[0].reading.check == Check { setup: all_on, method: :look }
 
   var hunt = Hunt { fault, verdict: none, setup: all_on, notebook: Notebook() }
+  hunt.write_down(hunt.observe(:look))
   hunt.arrange(all_on)
   hunt
 }
@@ -53,7 +60,18 @@ pub fn Hunt.play(edit self, move: Move) {
     }
   }
 
+  // A move writes down the check that it made, if that's news, and nothing else.
+  claim @notebook.adds_just((old self).news_from(move), old @notebook)
+
+  // No suspect goes for a reading that the trainee didn't take.
+  claim if check_made_by(move, old @setup) is some(check) {
+    taken = Reading { check, outcome: outcome_of(@fault, check) }
+    @notebook.keeps_all_that_fit(taken, old @notebook)
+  }
+
   claim if old @verdict is none and move is :accuse(accused) { @verdict == @judge(accused) }
+  claim if old @verdict is none and move is :give_up { @verdict == :gave_up }
+  claim if move is :arrange(_) | :measure(_, _, _) { @verdict == old @verdict }
 
   // A fuse blows only when too much current goes through it, or if the move itself says that it's
   // blown, which Course.play has to rule out.
@@ -69,6 +87,26 @@ pub fn Hunt.play(edit self, move: Move) {
     :accuse(accused) => @verdict = @judge(accused)
     :give_up => @verdict = :gave_up
   }
+}
+
+// The trainee sees the lamps when he changes the bench, and the meter when he measures.
+spec fn check_made_by(move: Move, bench: Setup) -> Check? {
+  match move {
+    :arrange(setup) => Check { setup, method: :look }
+    :measure(mode, red, black) => Check { setup: bench, method: :meter(mode, red, black) }
+    :accuse(_) | :give_up => none
+  }
+}
+
+// A move's check is news if it isn't in the notebook yet. A look at the lamps also has to blow the
+// fuse, or contradict a suspect.
+spec fn Hunt.news_from(self, move: Move) -> Check? {
+  check = try check_made_by(move, @setup)
+  shown = outcome_of(@fault, check)
+  is_telling = check.method != :look
+    or shown == :fuse_blew
+    or any suspect in @notebook.suspects { not agree(outcome_of(suspect, check), shown) }
+  if @verdict is none and is_telling and not @notebook.has_check(check) { check } else { none }
 }
 
 // Whether the fuse is good, and the hunt isn't over.
@@ -115,6 +153,9 @@ pub fn coached(fault: Fault) -> Notebook {
 // The trainee sees the lamps after every change. That's written down if it tells him something
 // new, or if it costs a fuse.
 fn Hunt.arrange(edit self, setup: Setup) {
+  proved require @verdict is none
+  claim @notebook.adds_just((old self).news_from(:arrange(setup)), old @notebook)
+
   @setup = setup
   seen = @observe(:look)
   if seen.outcome == :fuse_blew {
@@ -133,6 +174,9 @@ fn Hunt.observe(self, method: Method) -> Reading {
 // A check that's repeated shows what it did before, so it isn't written down again.
 fn Hunt.write_down(edit self, reading: Reading) {
   proved require reading.outcome == outcome_of(@fault, reading.check)
+  spec news = if (old @notebook).has_check(reading.check) { none } else { some(reading.check) }
+  claim @notebook.adds_just(news, old @notebook)
+  claim @notebook.keeps_all_that_fit(reading, old @notebook)
 
   if @notebook.recall(reading.check) is none { @notebook.add(reading) }
 }

@@ -32,6 +32,30 @@ spec fn fits_first(count: Int, entries: [Entry], fault: Fault) -> Bool {
   every step in 0..count { fits(fault, entries[step].reading) }
 }
 
+pub spec fn Notebook.has_check(self, check: Check) -> Bool {
+  any entry in @entries { entry.reading.check == check }
+}
+
+// Whether all of an earlier notebook's entries are still there, unchanged and in their places.
+pub spec fn Notebook.goes_on_from(self, earlier: Notebook) -> Bool {
+  @entries.size >= earlier.entries.size
+    and every step in 0..earlier.entries.size { identical(@entries[step], earlier.entries[step]) }
+}
+
+// Whether it's an earlier notebook with one more entry, for this check, or else with no change.
+pub spec fn Notebook.adds_just(self, news: Check?, earlier: Notebook) -> Bool {
+  check = news else return identical(self, earlier)
+  @goes_on_from(earlier)
+    and @entries.size == earlier.entries.size + 1
+    and @entries[earlier.entries.size].reading.check == check
+}
+
+pub spec fn Notebook.keeps_all_that_fit(self, reading: Reading, earlier: Notebook) -> Bool {
+  every suspect in earlier.suspects {
+    if fits(suspect, reading) { @suspects.has(suspect) }
+  }
+}
+
 pub fn Notebook.new() -> Notebook { Notebook { entries: [], suspects: faults.all() } }
 
 pub fn Notebook.add(edit self, reading: Reading) {
@@ -47,6 +71,11 @@ pub fn Notebook.add(edit self, reading: Reading) {
 
 // What a check showed, if it's been made.
 pub fn Notebook.recall(self, check: Check) -> Outcome? {
+  claim (result is not none) == @has_check(check)
+  claim if result is some(outcome) {
+    any entry in @entries { entry.reading == Reading { check, outcome } }
+  }
+
   entry = try @entries.first_where(entry => entry.reading.check == check)
   entry.reading.outcome
 }
