@@ -35,6 +35,8 @@ pub data Reading { check: Check, outcome: Outcome }
 
 // What a check shows on a trailer that has this fault.
 pub fn outcome_of(fault: Fault, check: Check) -> Outcome {
+  claim (result == :fuse_blew) == Trailer(fault, check.setup).blows_fuse()
+
   trailer = Trailer(fault, check.setup)
   if trailer.blows_fuse() { return :fuse_blew }
   match check.method {

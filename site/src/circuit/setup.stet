@@ -15,6 +15,9 @@ pub fn Setup.is_on(self, switch: Switch) -> Bool { @switches_on[Int(switch)] }
 pub fn Setup.is_plugged(self, connector: Connector) -> Bool { @connectors_plugged[Int(connector)] }
 
 pub fn Setup.flipping(self, switch: Switch) -> Setup {
+  claim every other: Switch { (result.is_on(other) != @is_on(other)) == (other == switch) }
+  claim result == Setup { ..self, switches_on: result.switches_on }
+
   var changed = self
   changed.switches_on[Int(switch)] = not @is_on(switch)
   changed
@@ -22,6 +25,12 @@ pub fn Setup.flipping(self, switch: Switch) -> Setup {
 
 // Unplugs the connector, or plugs it back in.
 pub fn Setup.toggling(self, connector: Connector) -> Setup {
+  claim every other: Connector {
+    (result.is_plugged(other) != @is_plugged(other)) == (other == connector)
+  }
+
+  claim result == Setup { ..self, connectors_plugged: result.connectors_plugged }
+
   var changed = self
   changed.connectors_plugged[Int(connector)] = not @is_plugged(connector)
   changed

@@ -34,6 +34,8 @@ pub type Hunt {
   // The true fault is never crossed off.
   claim @notebook.suspects.has(@fault)
   claim every entry in @notebook.entries { not entry.crossed_off.has(@fault) }
+  // A good fuse is never left carrying too much current.
+  claim @setup.is_fuse_blown or not Trailer(@fault, @setup).blows_fuse()
   // Nothing changes the fault, or an entry once it's written.
   claim every method {
     @fault == old @fault and @notebook.goes_on_from(old @notebook)
@@ -44,9 +46,12 @@ pub fn Hunt.new(fault: Fault) -> Hunt {
   claim result.fault == fault and result.verdict is none
   claim result.notebook.entries.size == 1
   claim result.notebook.entries[0].reading.check == Check { setup: all_on, method: :look }
+  claim result.setup == settled(all_on, fault)
 
-  var hunt = Hunt { fault, verdict: none, setup: all_on, notebook: Notebook() }
-  hunt.write_down(hunt.observe(:look))
+  // The bench has no power until it's arranged.
+  unpowered = Setup { ..all_on, is_fuse_blown: true }
+  var hunt = Hunt { fault, verdict: none, setup: unpowered, notebook: Notebook() }
+  hunt.write_down(hunt.observe(all_on, :look))
   hunt.arrange(all_on)
   hunt
 }
@@ -80,13 +85,25 @@ pub fn Hunt.play(edit self, move: Move) {
       or Trailer(@fault, Setup { ..@setup, is_fuse_blown: false }).blows_fuse()
   }
 
+  // Too much current always blows it, and all else on the bench stays as the trainee set it.
+  claim if old @verdict is none and move is :arrange(setup) {
+    @setup == settled(setup, @fault)
+  } else {
+    @setup == old @setup
+  }
+
   if @verdict is not none { return }
   match move {
     :arrange(setup) => @arrange(setup)
-    :measure(mode, red, black) => @write_down(@observe(:meter(mode, red, black)))
+    :measure(mode, red, black) => @write_down(@observe(@setup, :meter(mode, red, black)))
     :accuse(accused) => @verdict = @judge(accused)
     :give_up => @verdict = :gave_up
   }
+}
+
+// How the bench stands once the current has had its way with the fuse.
+spec fn settled(setup: Setup, fault: Fault) -> Setup {
+  Setup { ..setup, is_fuse_blown: setup.is_fuse_blown or Trailer(fault, setup).blows_fuse() }
 }
 
 // The trainee sees the lamps when he changes the bench, and the meter when he measures.
@@ -113,7 +130,7 @@ spec fn Hunt.news_from(self, move: Move) -> Check? {
 pub fn Hunt.has_fuse_to_lose(self) -> Bool { @verdict is none and not @setup.is_fuse_blown }
 
 // How the lamps look now.
-pub fn Hunt.lamps(self) -> Outcome { @observe(:look).outcome }
+pub fn Hunt.lamps(self) -> Outcome { @observe(@setup, :look).outcome }
 
 pub fn Hunt.ending(self) -> Ending? {
   claim (result is none) == (@verdict is none)
@@ -156,18 +173,14 @@ fn Hunt.arrange(edit self, setup: Setup) {
   proved require @verdict is none
   claim @notebook.adds_just((old self).news_from(:arrange(setup)), old @notebook)
 
-  @setup = setup
-  seen = @observe(:look)
-  if seen.outcome == :fuse_blew {
-    @write_down(seen)
-    @setup.is_fuse_blown = true
-  } else if @notebook.suspects.any(suspect => not fits(suspect, seen)) {
-    @write_down(seen)
-  }
+  seen = @observe(setup, :look)
+  has_blown = seen.outcome == :fuse_blew
+  if has_blown or @notebook.suspects.any(suspect => not fits(suspect, seen)) { @write_down(seen) }
+  @setup = Setup { ..setup, is_fuse_blown: setup.is_fuse_blown or has_blown }
 }
 
-fn Hunt.observe(self, method: Method) -> Reading {
-  check = Check { setup: @setup, method }
+fn Hunt.observe(self, setup: Setup, method: Method) -> Reading {
+  check = Check { setup, method }
   Reading { check, outcome: outcome_of(@fault, check) }
 }
 
