@@ -15,6 +15,9 @@ const least_bright_volts = 10.0
 // An ohmmeter sends a small current of its own, so any other voltage spoils its reading.
 const least_live_volts = 0.000001
 
+// This is more than the solver's rounding errors come to, as a fraction of the meter's last digit.
+const hair = 0.0000001
+
 pub type Mode = volts | ohms
 pub type Glow = dark | dim | bright
 
@@ -110,6 +113,9 @@ fn read_ohms(trailer: Trailer, red: Point, black: Point) -> Outcome {
   :deciohms(rounded(ohms * 10.0))
 }
 
+// Many sound wires are exactly halfway between two digits, as 0.05 Ω is. They all go away from
+// zero, or else rounding errors would decide, and those depend on a fault that's somewhere else.
 fn rounded(value: F64) -> Int {
-  value.round().to_int() else panic("the circuit has no solution")
+  nudged = if value < 0.0 { value - hair } else { value + hair }
+  nudged.round().to_int() else panic("the circuit has no solution")
 }

@@ -39,13 +39,19 @@ test "readings agree to within half a volt or one ohm" {
   expect not agree(:deciohms(0), :open)
 }
 
+test "a sound wire of 0.05 Ω reads the same both ways round, wherever else the break is" {
+  fault = each(Fault.broken(:green_pin), :broken(:right_turn_pin), :broken(:right_turn_lead))
+  expect measure(fault, all_off, :ohms, :plug_right, :right_turn_harness) == :deciohms(1)
+  expect measure(fault, all_off, :ohms, :right_turn_harness, :plug_right) == :deciohms(1)
+}
+
 test "swapping the probes negates a voltage and leaves a resistance" (
   fault: Fault,
   setup: Setup,
   a: Point,
   b: Point,
 ) {
-  expect agree(measure(fault, setup, :ohms, a, b), measure(fault, setup, :ohms, b, a))
+  expect measure(fault, setup, :ohms, a, b) == measure(fault, setup, :ohms, b, a)
   if measure(fault, setup, :volts, a, b) is :centivolts(forward) {
     expect forward.abs() <= 1260
     expect measure(fault, setup, :volts, b, a) == :centivolts(-forward)
