@@ -1,5 +1,6 @@
 import ./faults
-import ./setup { all_off, all_on }
+import ./model { Model }
+import ./setup { all_off, all_on, every_setup }
 
 fn look(fault: Fault, setup: Setup) -> Outcome { outcome_of(fault, Check { setup, method: :look }) }
 
@@ -56,4 +57,27 @@ test "swapping the probes negates a voltage and leaves a resistance" (
     expect forward.abs() <= 1260
     expect measure(fault, setup, :volts, b, a) == :centivolts(-forward)
   }
+}
+
+// Compares the lamps in every setup, and the meter on `pair_count` pairs of points in each. A setup
+// takes up the pairs where the one before it left off.
+pub fn expect_model_readings(fault: Fault, pair_count: Int) {
+  pairs = Point.all.flat_map(red => Point.all.map(black => (red, black)))
+  for number, setup in every_setup() {
+    twin = Model(fault, setup)
+    expect look(fault, setup) == twin.shows(:look)
+    for turn in number * pair_count..(number + 1) * pair_count {
+      // This stride reaches all 34 × 34 pairs, and moves both probes each time.
+      (red, black) = pairs[turn * 105 % pairs.size]
+      for mode in Mode.all {
+        expect measure(fault, setup, mode, red, black) == twin.shows(:meter(mode, red, black))
+      }
+    }
+  }
+}
+
+// That's every pair of points with each fault. slow/every_reading.tests has them all in each setup.
+test "with any fault and setup, the lamps, the fuse and the meter match the model" {
+  set_time_limit(120s)
+  expect_model_readings(each(faults.all()), 10)
 }

@@ -1,5 +1,6 @@
 // The expected figures here are worked out by hand, from Ohm's law and the table of parts.
-import ./setup { all_off, all_on }
+import ./model { Model }
+import ./setup { all_off, all_on, every_setup }
 
 const left_turn_on = all_off.flipping(:left_turn)
 
@@ -62,5 +63,22 @@ test "a short blows the fuse only while it's fed" {
 test "with everything on, the shorts blow the fuse and nothing else does" {
   for fault in faults.all() {
     expect Trailer(fault, all_on).blows_fuse() == (fault is :shorted(_))
+  }
+}
+
+test "with any fault and setup, every voltage and current matches the model" {
+  set_time_limit(120s)
+  fault = each(faults.all())
+  for setup in every_setup() {
+    (trailer, twin) = (Trailer(fault, setup), Model(fault, setup))
+    for part in Part.all {
+      expect is_near(trailer.amps_through(part), twin.amps_through(part))
+    }
+
+    for high in Point.all {
+      for low in Point.all {
+        expect is_near(trailer.volts_between(high, low), twin.volts_between(high, low))
+      }
+    }
   }
 }

@@ -1,15 +1,9 @@
 import ../circuit/faults
 import ../circuit/readings { agree }
+import ../circuit/setup { every_setup }
 import ../circuit/trailer { Trailer }
 import ./coach
 import ./hunt { Hunt }
-
-fn every_setup() -> List<Setup> {
-  var setups: List<Setup> = [setup.all_on, Setup { ..setup.all_on, is_fuse_blown: true }]
-  for switch in Switch.all { setups += setups.map(one => one.flipping(switch)) }
-  for connector in Connector.all { setups += setups.map(one => one.toggling(connector)) }
-  setups
-}
 
 test "with any fault, the steps from one safe setup to another get there and spare the fuse" {
   expect Set.of(every_setup()).size == 128
