@@ -36,10 +36,17 @@ pub type Outcome =
 
 pub data Reading { check: Check, outcome: Outcome }
 
+const all_dark: Outcome = :lamps(Bulb.all.map(_ => Glow.dark))
+
 // What a check shows on a trailer that has this fault.
 pub fn outcome_of(fault: Fault, check: Check) -> Outcome {
-  claim (result == :fuse_blew) == Trailer(fault, check.setup).blows_fuse()
+  claim (result == :fuse_blew)
+    == (not check.setup.is_fuse_blown and Trailer(fault, check.setup).blows_fuse())
+  claim if check.method == :look { result is :lamps(_) | :fuse_blew }
+  claim if check.method == :look and check.setup.is_fuse_blown { result == all_dark }
 
+  // Every lamp is fed through the fuse.
+  if check.method == :look and check.setup.is_fuse_blown { return all_dark }
   trailer = Trailer(fault, check.setup)
   if trailer.blows_fuse() { return :fuse_blew }
   match check.method {

@@ -34,6 +34,11 @@ pub type Hunt {
   // The true fault is never crossed off.
   claim @notebook.suspects.has(@fault)
   claim every entry in @notebook.entries { not entry.crossed_off.has(@fault) }
+  // The lamps never show a clue that the notebook has missed. With a blown fuse they show nothing.
+  claim @setup.is_fuse_blown or every suspect in @notebook.suspects {
+    look = Check { setup: @setup, method: :look }
+    outcome_of(suspect, look) == outcome_of(@fault, look)
+  }
   // A good fuse is never left carrying too much current.
   claim @setup.is_fuse_blown or not Trailer(@fault, @setup).blows_fuse()
   // Nothing changes the fault, or an entry once it's written.
@@ -156,6 +161,50 @@ pub proof fn hints_ignore_the_fault(one: Hunt, other: Hunt, showing: Hint) {
   claim identical(one.steps_for(showing), other.steps_for(showing))
 }
 
+// Two hunts that are under way, with the same readings and the same bench. Their faults may differ.
+spec fn are_twins(one: Hunt, other: Hunt) -> Bool {
+  one.verdict is none
+    and other.verdict is none
+    and one.setup == other.setup
+    and one.notebook.has_readings_of(other.notebook)
+}
+
+// Until the answer, a hunt gives out nothing that the readings haven't shown. A new pub method or
+// field of Hunt needs a line here.
+pub proof fn only_readings_tell(one: Hunt, other: Hunt, showing: Hint) {
+  require are_twins(one, other)
+  claim identical(one.notebook, other.notebook)
+  claim if one.lamps() returns these and other.lamps() returns those { these == those }
+  claim one.has_fuse_to_lose() == other.has_fuse_to_lose()
+  claim one.ending() is none and other.ending() is none
+  claim identical(one.hint(), other.hint())
+  claim identical(one.steps_for(showing), other.steps_for(showing))
+
+  notebook.readings_settle_all(one.notebook, other.notebook)
+  hints_ignore_the_fault(one, other, showing)
+
+  // Each one's fault is a suspect in the other, and so would light the same lamps.
+  prove one.notebook.suspects.has(other.fault)
+}
+
+// Two such hunts stay alike for as long as each move shows the same in both. So the fault doesn't
+// decide whether a check is written down, or how the bench ends up.
+pub proof fn twins_stay_alike(one: Hunt, other: Hunt, move: Move, check: Check) {
+  require are_twins(one, other) and check_made_by(move, one.setup) == check
+  require outcome_of(one.fault, check) == outcome_of(other.fault, check)
+  claim if one.after(move) returns first and other.after(move) returns second {
+    are_twins(first, second)
+  }
+
+  notebook.readings_settle_all(one.notebook, other.notebook)
+}
+
+fn Hunt.after(self, move: Move) -> Hunt {
+  var changed = self
+  changed.play(move)
+  changed
+}
+
 // The notebook of someone who follows every hint.
 pub fn coached(fault: Fault) -> Notebook {
   var hunt = Hunt(fault)
@@ -190,6 +239,7 @@ fn Hunt.write_down(edit self, reading: Reading) {
   spec news = if (old @notebook).has_check(reading.check) { none } else { some(reading.check) }
   claim @notebook.adds_just(news, old @notebook)
   claim @notebook.keeps_all_that_fit(reading, old @notebook)
+  claim every suspect in @notebook.suspects { fits(suspect, reading) }
 
   if @notebook.recall(reading.check) is none { @notebook.add(reading) }
 }

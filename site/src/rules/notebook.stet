@@ -27,6 +27,20 @@ pub type Notebook { pub readonly entries: List<Entry>, pub readonly suspects: Li
         == (fits_first(step, @entries, fault) and not fits(fault, @entries[step].reading))
     }
   }
+  // Each list keeps the order of the one before it, so no order can hint at the fault.
+  claim @suspects == left_after(@entries.size, @entries)
+  claim every step in 0..@entries.size {
+    is_sifted_from(left_after(step, @entries), @entries[step])
+  }
+
+spec fn left_after(count: Int, entries: [Entry]) -> [Fault] {
+  if count == 0 { faults.all() } else { entries[count - 1].left }
+}
+
+spec fn is_sifted_from(suspects: [Fault], entry: Entry) -> Bool {
+  entry.left == suspects.filter(fault => fits(fault, entry.reading))
+    and entry.crossed_off == suspects.filter(fault => not fits(fault, entry.reading))
+}
 
 spec fn fits_first(count: Int, entries: [Entry], fault: Fault) -> Bool {
   every step in 0..count { fits(fault, entries[step].reading) }
@@ -54,6 +68,26 @@ pub spec fn Notebook.keeps_all_that_fit(self, reading: Reading, earlier: Noteboo
   every suspect in earlier.suspects {
     if fits(suspect, reading) { @suspects.has(suspect) }
   }
+}
+
+pub spec fn Notebook.has_readings_of(self, other: Notebook) -> Bool {
+  @entries.size == other.entries.size
+    and every step in 0..@entries.size { @entries[step].reading == other.entries[step].reading }
+}
+
+// The readings decide all the rest of a notebook, down to the order of its lists.
+pub proof fn readings_settle_all(one: Notebook, other: Notebook) {
+  require one.has_readings_of(other)
+  claim identical(one, other)
+
+  first_entries_match(one, other, one.entries.size)
+}
+
+proof fn first_entries_match(one: Notebook, other: Notebook, count: Int) {
+  require one.has_readings_of(other) and 0 <= count <= one.entries.size
+  claim every step in 0..count { one.entries[step] == other.entries[step] }
+
+  if count > 0 { first_entries_match(one, other, count - 1) }
 }
 
 pub fn Notebook.new() -> Notebook { Notebook { entries: [], suspects: faults.all() } }
