@@ -24,11 +24,13 @@ pub fn Course.trailer_number(self) -> Int { @finished.size + 1 }
 pub fn Course.current_hunt(self) -> Hunt {
   claim if leave_fuse_blown(@moves) { not result.has_fuse_to_lose() }
   claim comes_from(@moves, result.notebook)
+  claim result.hides(fault_of(@trailer_number()))
 
   var current = Hunt(fault_of(@trailer_number()))
   for count, move in @moves {
     invariant if leave_fuse_blown(@moves[..count]) { not current.has_fuse_to_lose() }
     invariant comes_from(@moves, current.notebook)
+    invariant current.hides(fault_of(@trailer_number()))
 
     current.play(move)
   }
@@ -54,6 +56,7 @@ spec fn move_for(check: Check) -> Move {
 // Only the circuit can blow a fuse, so a move that says a good one is blown is dropped. That's done
 // here, and not in Hunt.play, so that a saved hunt always replays as it went.
 pub fn Course.play(edit self, move: Move) {
+  claim @finished == old @finished
   claim if (old self).current_hunt() returns current {
     is_dropped = move.says_fuse_is_blown() and current.has_fuse_to_lose()
     @moves == if is_dropped { old @moves } else { old @moves + [move] }
@@ -71,12 +74,17 @@ fn leave_fuse_blown(moves: [Move]) -> Bool {
 
 // These include the current hunt, as soon as it's over.
 pub fn Course.scores(self) -> List<Score> {
+  // A score names its fault, so the logbook mustn't get one early.
+  claim if @current_hunt().ending() is none { result == @finished }
+
   latest = score_of(@current_hunt()) else return @finished
   @finished + [latest]
 }
 
 // This does nothing until the current hunt is over.
 pub fn Course.move_on(edit self) {
+  claim if (old self).current_hunt().ending() is none { identical(self, old self) }
+
   @finished.push(score_of(@current_hunt()) else return)
   @moves.clear()
 }

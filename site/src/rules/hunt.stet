@@ -131,6 +131,9 @@ spec fn Hunt.news_from(self, move: Move) -> Check? {
   if @verdict is none and is_telling and not @notebook.has_check(check) { check } else { none }
 }
 
+// Only a proof can ask this.
+pub spec fn Hunt.hides(self, fault: Fault) -> Bool { @fault == fault }
+
 // Whether the fuse is good, and the hunt isn't over.
 pub fn Hunt.has_fuse_to_lose(self) -> Bool { @verdict is none and not @setup.is_fuse_blown }
 
@@ -169,8 +172,8 @@ spec fn are_twins(one: Hunt, other: Hunt) -> Bool {
     and one.notebook.has_readings_of(other.notebook)
 }
 
-// Until the answer, a hunt gives out nothing that the readings haven't shown. A new pub method or
-// field of Hunt needs a line here.
+// Until the answer, a hunt gives out nothing that the readings haven't shown. This covers each pub
+// field, and each method that package.stet lets the page call, so a new one needs a line here.
 pub proof fn only_readings_tell(one: Hunt, other: Hunt, showing: Hint) {
   require are_twins(one, other)
   claim identical(one.notebook, other.notebook)
