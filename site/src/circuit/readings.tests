@@ -61,7 +61,7 @@ test "swapping the probes negates a voltage and leaves a resistance" (
 
 // Compares the lamps in every setup, and the meter on `pair_count` pairs of points in each. A setup
 // takes up the pairs where the one before it left off.
-pub fn expect_model_readings(fault: Fault, pair_count: Int) {
+fn expect_model_readings(fault: Fault, pair_count: Int) {
   pairs = Point.all.flat_map(red => Point.all.map(black => (red, black)))
   for number, setup in every_setup() {
     twin = Model(fault, setup)
@@ -76,7 +76,7 @@ pub fn expect_model_readings(fault: Fault, pair_count: Int) {
   }
 }
 
-// That's every pair of points with each fault. slow/every_reading.tests has them all in each setup.
+// That's every pair of points with each fault. slow/every_reading.sh has them all in each setup.
 test "with any fault and setup, the lamps, the fuse and the meter match the model" {
   set_time_limit(120s)
   expect_model_readings(each(faults.all()), 10)
