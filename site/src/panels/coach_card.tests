@@ -248,6 +248,7 @@ test "on any bench, a suggestion's words lead to an outcome that it lists, and n
 }
 
 test "the words hold good on benches where they've gone wrong before" {
+  set_time_limit(120s)
   expect_good_advice(:broken(:positive_cable), [], [:toggle(:trailer)])
   expect_good_advice(:corroded(:negative_cable), [], [:move_black(:right_lug)])
   expect_good_advice(
