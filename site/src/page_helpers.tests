@@ -1,5 +1,7 @@
-import test_tabs { BrowserTab, css }
-import ./circuit/faults
+import json
+import test_tabs { BrowserTab, css, open_tab }
+import ./circuit/faults { Fault }
+import ./rules/course { Course }
 
 // How the four bulbs are drawn, from the right turn bulb at the top to the left one at the bottom.
 pub fn lamps(tab: BrowserTab) -> Text {
@@ -35,4 +37,16 @@ pub fn skip_trailers(tab: BrowserTab, count: Int) {
   for _ in 0..count {
     for button in ["Name the fault", "Give up, and show me", "Next trailer"] { tab.click(button) }
   }
+}
+
+pub fn open_trailer_with(fault: Fault, browser: Str = "tab") -> BrowserTab {
+  var course = Course { moves: [:give_up] }
+  while course.current_hunt().ending()?.fault != fault {
+    course.move_on()
+    course.moves.push(:give_up)
+  }
+
+  tab = open_tab("/", browser: browser)
+  tab.store(:local, "course", json.encode(Course { finished: course.finished }))
+  tab
 }

@@ -2,7 +2,7 @@ import json
 import test_tabs { BrowserTab, css, open_tab }
 import ../circuit/faults { Fault }
 import ../circuit/wiring { Connector, Point, Switch }
-import ../page_helpers { display, probes, skip_trailers }
+import ../page_helpers { display, open_trailer_with, probes, skip_trailers }
 import ../rules/course { Course }
 import ../rules/hunt { Hunt }
 import ../wording
@@ -217,18 +217,6 @@ fn fiddle(tab: BrowserTab, fiddles: [Fiddle]) {
       :choose_ohms => tab.click("Ohms")
     }
   }
-}
-
-fn open_trailer_with(fault: Fault, browser: Str = "tab") -> BrowserTab {
-  var course = Course { moves: [:give_up] }
-  while course.current_hunt().ending()?.fault != fault {
-    course.move_on()
-    course.moves.push(:give_up)
-  }
-
-  tab = open_tab("/", browser: browser)
-  tab.store(:local, "course", json.encode(Course { finished: course.finished }))
-  tab
 }
 
 // "About" allows half a volt or one ohm.

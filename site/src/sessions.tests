@@ -1,0 +1,145 @@
+// The proofs stop at the hunt. These tests carry its rules on to the page, by clicking at random
+// beside an onlooker who keeps notes of his own, from the model of the trailer.
+import random
+import test_tabs { BrowserTab, css }
+import ./circuit/faults { Fault }
+import ./circuit/model { Model }
+import ./circuit/readings { Check, Method, Mode, Outcome, Reading, agree }
+import ./circuit/setup { Setup, all_on }
+import ./circuit/wiring { Bulb, Connector, Point, Switch }
+import ./page_helpers { display, lamps, marked, open_trailer_with }
+import ./wording
+
+with test_tabs
+
+type Click =
+  | flip(Switch)
+  | toggle(Connector)
+  | replace_fuse
+  | move_black(Point)
+  | touch_red(Point)
+  | turn_to(Mode)
+  | press_read
+
+// Each fault gets its own series of clicks.
+fn clicks_for(fault: Fault, count: Size) -> List<Click> {
+  var dice = random.new(faults.all().find(fault) else panic("there's no such fault"))
+  List.filled_by(count, _ => match dice.below(10) {
+    0 | 1 => Click.flip(Switch.all[dice.below(3)])
+    2 | 3 => Click.toggle(Connector.all[dice.below(3)])
+    4 => Click.replace_fuse
+    5 => Click.move_black(Point.all[dice.below(Point.all.size)])
+    6 | 7 => Click.touch_red(Point.all[dice.below(Point.all.size)])
+    8 => Click.turn_to(Mode.all[dice.below(2)])
+    else => Click.press_read
+  })
+}
+
+fn make(click: Click, tab: BrowserTab) {
+  match click {
+    :flip(switch) => tab.click("{switch.label} switch")
+    :toggle(connector) => tab.click("{connector.label} connector")
+    :replace_fuse => if tab.is_visible("Blown!") { tab.click("Replace the blown fuse") }
+    :move_black(point) => tab.right_click(point.label)
+    :touch_red(point) => tab.click(point.label)
+    :turn_to(mode) => tab.click(if mode == :volts { "Volts" } else { "Ohms" })
+    :press_read => if tab.is_enabled("Read") { tab.click("Read") }
+  }
+}
+
+// He goes by README.md, and uses none of the code in rules/ or state/.
+data Onlooker {
+  fault: Fault,
+  bench: Setup = all_on,
+  mode: Mode = :volts,
+  red: Point? = none,
+  black: Point = :battery_minus,
+  notes: List<Reading> = [],
+  suspects: List<Fault> = faults.all(),
+}
+
+fn Onlooker.new(fault: Fault) -> Onlooker {
+  var onlooker = Onlooker { fault }
+  onlooker.see(:look)
+  onlooker
+}
+
+fn Onlooker.watch(edit self, click: Click) {
+  match click {
+    :flip(switch) => @bench = @bench.flipping(switch)
+    :toggle(connector) => @bench = @bench.toggling(connector)
+    :replace_fuse => @bench.is_fuse_blown = false
+    :move_black(point) => @black = point
+    :touch_red(point) => @red = point
+    :turn_to(mode) => @mode = mode
+    :press_read => {}
+  }
+
+  if click is :flip(_) | :toggle(_) | :replace_fuse { @see(:look) }
+  if click is :touch_red(_) | :press_read and @hookup() is some(method) { @see(method) }
+}
+
+fn Onlooker.hookup(self) -> Method? { :meter(@mode, try @red, @black) }
+
+fn Onlooker.see(edit self, method: Method) {
+  outcome = Model(@fault, @bench).shows(method)
+  reading = Reading { check: Check { setup: @bench, method }, outcome }
+  left = @suspects.filter(suspect => agree(Model(suspect, @bench).shows(method), outcome))
+  is_worth_noting = method != :look or outcome == :fuse_blew or left != @suspects
+  if is_worth_noting and not @notes.has(reading) { @notes.push(reading) }
+  @suspects = left
+  if outcome == :fuse_blew { @bench.is_fuse_blown = true }
+}
+
+// The meter is blank unless the check that it's hooked up for has been made.
+fn Onlooker.display(self) -> Outcome? {
+  check = Check { setup: @bench, method: try @hookup() }
+  @notes.first_where(note => note.check == check)?.outcome
+}
+
+fn expect_bench(tab: BrowserTab, onlooker: Onlooker) {
+  bench = onlooker.bench
+  for switch in Switch.all {
+    expect tab.attribute("{switch.label} switch", "aria-pressed") == "{bench.is_on(switch)}"
+  }
+
+  expect tab.texts(css("[aria-label$='connector'] text"))
+    == Connector.all.map(one => Text(if bench.is_plugged(one) { "Unplug" } else { "Plug in" }))
+  expect tab.is_visible("Blown!") == bench.is_fuse_blown
+  seen = Model(onlooker.fault, bench).shows(:look)
+  expect lamps(tab) == Bulb.all.map(bulb => Text(seen.glow(bulb).name)).join(" ")
+  expect display(tab) == (onlooker.display().map(wording.outcome_text) else "- - -")
+}
+
+fn expect_notebook(tab: BrowserTab, notes: [Reading]) {
+  checks = notes[1..].reversed()
+  expect tab.texts(css("aside h2")) == [wording.outcome_text(notes[0].outcome)]
+  expect tab.texts(css(".notebook .outcome"))
+    == checks.map(one => wording.outcome_text(one.outcome))
+  expect tab.texts(css(".notebook .method"))
+    == checks.map(one => wording.method_text(one.check.method))
+  expect tab.texts(css(".notebook .setup"))
+    == checks.map(one => wording.setup_text(one.check.setup))
+}
+
+test "with any fault, the bench, the notebook and the suspects follow just what was clicked" {
+  set_time_limit(120s)
+  fault = each(faults.all())
+  tab = open_trailer_with(fault)
+  var onlooker = Onlooker(fault)
+  for click in clicks_for(fault, 16) {
+    make(click, tab)
+    onlooker.watch(click)
+    expect_bench(tab, onlooker)
+    expect_notebook(tab, onlooker.notes)
+  }
+
+  // Neither a reload nor asking for help takes a reading. A reload does put the probes away.
+  tab.reload()
+  onlooker.red = none
+  tab.click("Hint")
+  if onlooker.suspects.size > 1 { tab.click("Suggest a check") }
+  expect marked(tab, "suspect") == onlooker.suspects.map(suspect => suspect.label())
+  expect_bench(tab, onlooker)
+  expect_notebook(tab, onlooker.notes)
+}
