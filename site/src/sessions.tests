@@ -143,3 +143,60 @@ test "with any fault, the bench, the notebook and the suspects follow just what 
   expect_bench(tab, onlooker)
   expect_notebook(tab, onlooker.notes)
 }
+
+// All the words and controls, and the marks on the diagram. Only the trailer's number may differ
+// between twins. test/same_markup.py compares every attribute, which these tabs can't list.
+fn view_of(tab: BrowserTab) -> List<Text> {
+  var lines = List<Text>()
+  for line in tab.screen().lines() {
+    lines.push(if is_numbering(line) { "The complaint" } else { line })
+  }
+
+  for marks in ["*", ".marker.option", ".marker.chosen", ".marker.suspect", ".target"] {
+    lines.push("{marks}: {tab.count(css(marks))}")
+  }
+
+  lines
+}
+
+fn is_numbering(line: Str) -> Bool {
+  line.words().list() is ["Trailer", number, "·", "The", "complaint"]
+    and number.to_int() is not none
+}
+
+fn click_in_both(one: BrowserTab, other: BrowserTab, targets: [Str]) {
+  for target in targets {
+    for tab in [one, other] { tab.click(target) }
+    expect view_of(one) == view_of(other)
+  }
+}
+
+test "two faults that have given the same readings show the same page, hints and choices" {
+  set_time_limit(120s)
+  fault = each(faults.all())
+  var onlooker = Onlooker(fault)
+  at = onlooker.suspects.find(fault) else panic("the fault was crossed off")
+  twin = onlooker.suspects[(at + 1) % onlooker.suspects.size]
+  if twin == fault { return }  // Its complaint is like no other.
+
+  var twins = [onlooker, Onlooker(twin)]
+  (one, other) = (open_trailer_with(fault), open_trailer_with(twin, browser: "other"))
+  expect view_of(one) == view_of(other)
+  for click in clicks_for(fault, 10) {
+    var next = copy twins
+    for edit watcher in next { watcher.watch(click) }
+
+    // A click that would tell them apart is left out.
+    if next[0].notes != next[1].notes { continue }
+    twins = next
+    for tab in [one, other] { make(click, tab) }
+    expect view_of(one) == view_of(other)
+  }
+
+  click_in_both(one, other, ["Hint", "Suggest a check"])
+  expect marked(one, "suspect") == marked(other, "suspect")
+  click_in_both(one, other, ["Name the fault"])
+  for named in [fault, twin] {
+    click_in_both(one, other, [named.kind().label, "Choose {named.label()}"])
+  }
+}
