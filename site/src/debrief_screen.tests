@@ -104,6 +104,14 @@ test "a wasted step is replayed with the setup that it had" {
   expect tab.attribute(css(".red .grip"), "transform") == "translate(405 350) rotate(15)"
 }
 
+test "a check that's made once one suspect is left is said to have come too late" {
+  tab = open_tab("/")
+  for point in ["Junction, yellow", "Left harness end, yellow", "Frame"] { tab.click(point) }
+  answer(tab, "Break", "Broken rear yellow wire")
+  select_step(tab, 3)
+  expect summary(tab) == "Check 3 crossed off nothing, since the fault was already pinned down."
+}
+
 test "the replay plays by itself until a step is chosen" {
   tab = finish_a_hunt()
   expect summary(tab) == "The complaint crossed off 43 of 50 suspects, which left 7."

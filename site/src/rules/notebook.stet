@@ -119,7 +119,24 @@ pub fn Notebook.checks(self) -> [Entry] { @entries[1..] }
 
 // The position of the entry that crossed a fault off.
 pub fn Notebook.crossed_off_at(self, fault: Fault) -> Size? {
+  claim if result is some(step) {
+    step < @entries.size
+      and fits_first(step, @entries, fault)
+      and not fits(fault, @entries[step].reading)
+  }
+
+  claim (result is none) == @suspects.has(fault)
+
+  proof goes_somewhere(self, fault, @entries.size)
   @entries.find_where(entry => entry.crossed_off.has(fault))
+}
+
+proof fn goes_somewhere(notebook: Notebook, fault: Fault, count: Int) {
+  require 0 <= count <= notebook.entries.size
+  claim fits_first(count, notebook.entries, fault)
+    or any step in 0..count { notebook.entries[step].crossed_off.has(fault) }
+
+  if count > 0 { goes_somewhere(notebook, fault, count - 1) }
 }
 
 pub fn Entry.has_narrowed(self) -> Bool { not @crossed_off.is_empty() }
@@ -127,4 +144,18 @@ pub fn Entry.has_narrowed(self) -> Bool { not @crossed_off.is_empty() }
 pub fn Entry.fate_of(self, fault: Fault) -> Fate {
   if @left.has(fault) { return :suspect }
   if @crossed_off.has(fault) { :just_crossed_off } else { :crossed_off_earlier }
+}
+
+// The replay shows a fault as a suspect while it fits, and strikes it out where it stops fitting.
+// It calls a check useful just when that struck something out.
+pub proof fn replay_is_true(notebook: Notebook, step: Int, fault: Fault) {
+  require 0 <= step < notebook.entries.size
+
+  spec entry = notebook.entries[step]
+  spec was_suspect = fits_first(step, notebook.entries, fault)
+  claim (entry.fate_of(fault) == :suspect) == (was_suspect and fits(fault, entry.reading))
+  claim (entry.fate_of(fault) == :crossed_off_earlier) == not was_suspect
+  claim entry.has_narrowed() == any gone: Fault { entry.fate_of(gone) == :just_crossed_off }
+
+  if entry.crossed_off.first() is some(gone) { prove entry.fate_of(gone) == :just_crossed_off }
 }
