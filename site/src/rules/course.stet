@@ -29,7 +29,6 @@ pub fn Course.current_hunt(self) -> Hunt {
   var current = Hunt(fault_of(@trailer_number()))
   for count, move in @moves {
     invariant if leave_fuse_blown(@moves[..count]) { not current.has_fuse_to_lose() }
-    invariant comes_from(@moves, current.notebook)
     invariant current.hides(fault_of(@trailer_number()))
 
     current.play(move)

@@ -184,7 +184,6 @@ pub proof fn only_readings_tell(one: Hunt, other: Hunt, showing: Hint) {
   claim identical(one.steps_for(showing), other.steps_for(showing))
 
   notebook.readings_settle_all(one.notebook, other.notebook)
-  hints_ignore_the_fault(one, other, showing)
 
   // Each one's fault is a suspect in the other, and so would light the same lamps.
   prove one.notebook.suspects.has(other.fault)

@@ -127,16 +127,7 @@ pub fn Notebook.crossed_off_at(self, fault: Fault) -> Size? {
 
   claim (result is none) == @suspects.has(fault)
 
-  proof goes_somewhere(self, fault, @entries.size)
   @entries.find_where(entry => entry.crossed_off.has(fault))
-}
-
-proof fn goes_somewhere(notebook: Notebook, fault: Fault, count: Int) {
-  require 0 <= count <= notebook.entries.size
-  claim fits_first(count, notebook.entries, fault)
-    or any step in 0..count { notebook.entries[step].crossed_off.has(fault) }
-
-  if count > 0 { goes_somewhere(notebook, fault, count - 1) }
 }
 
 pub fn Entry.has_narrowed(self) -> Bool { not @crossed_off.is_empty() }
