@@ -52,6 +52,18 @@ test "the display never shows a reading from another setup" {
   expect display(tab) == "LIVE"
 }
 
+test "the meter doesn't ask for the power to be switched off when every switch is off" {
+  tab = open_tab("/")
+  for target in ["Ohms", "Switch feed"] { tab.click(target) }
+  for switch in ["Right turn switch", "Tail switch", "Left turn switch"] {
+    expect tab.texts(css(".caption")) == ["Switch the power off to read ohms"]
+    for target in [switch, "Read"] { tab.click(target) }
+  }
+
+  expect display(tab) == "LIVE"
+  expect tab.texts(css(".caption")) == ["Live from the battery, so use volts"]
+}
+
 // Takes the red probe from the floor, and holds its tip at this place on the diagram.
 fn carry_red_probe(tab: BrowserTab, x: F64, y: F64) {
   tab.point_at(css("#diagram"), 275, 566)

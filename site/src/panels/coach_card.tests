@@ -195,6 +195,17 @@ test "the black probe is moved before the red one touches down and takes the rea
   expect tab.texts(css(".notebook .outcome")) == ["12.51 V"]
 }
 
+// The switch feed is live with every switch off, so an ohmmeter is no use across a switch.
+test "a suggestion doesn't put the ohmmeter across a live switch" {
+  tab = open_trailer_with(:broken(:right_switch))
+  tab.click("Plug, green")
+  for switch in Switch.all { tab.click("{switch.label} switch") }
+  ask(tab)
+  follow_by_hand(tab)
+  expect display(tab) != "LIVE"
+  expect suspects_left(tab) == 1
+}
+
 type Fiddle =
   | flip(Switch)
   | toggle(Connector)
