@@ -20,12 +20,13 @@ pub fn best_hint(suspects: [Fault], setup: Setup) -> Hint? {
   hints.min_by(hint => (hint.most_left, hint.total_left))
 }
 
-// Whichever suspect is the true fault, the hint crosses something off and doesn't blow the fuse.
+// Whichever suspect is the true fault, the hint crosses something off, doesn't blow the fuse, and
+// doesn't put the ohmmeter across a voltage.
 pub spec fn is_sound(hint: Hint, suspects: [Fault]) -> Bool {
   every truth in suspects {
     shown = outcome_of(truth, hint.check)
     left = suspects.count(suspect => agree(outcome_of(suspect, hint.check), shown))
-    shown != :fuse_blew and left <= hint.most_left < suspects.size
+    shown != :fuse_blew and shown != :powered and left <= hint.most_left < suspects.size
   }
 }
 
