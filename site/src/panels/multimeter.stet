@@ -1,6 +1,7 @@
 // The face of the meter, below the diagram.
 import ../circuit/readings { Mode, Outcome }
 import ../circuit/wiring { Point }
+import ../state/game
 import ../state/meter { Hookup, Probe }
 import ../wording
 
@@ -53,11 +54,13 @@ view ProbeButton(probe: Probe, point: Point?) {
 
 fn caption(hookup: Hookup, display: Outcome?) -> Text {
   if meter.in_hand == :black { return "Pick a point for the black probe" }
+  is_switched_on = game.current.setup.switches_on.has(true)
   match display {
     none if hookup.red is none => "Click any brass test point"
     none => "Press Read, or click a point"
     some(:open) => "Open: no path between the probes"
-    some(:powered) => "Switch the power off to read ohms"
+    some(:powered) if is_switched_on => "Switch the power off to read ohms"
+    some(:powered) => "Live from the battery, so use volts"
     some(:deciohms(_)) => "Resistance between the probes"
     else => "Red probe, relative to black"
   }

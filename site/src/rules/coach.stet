@@ -46,12 +46,12 @@ pub fn branches(check: Check, suspects: [Fault]) -> List<Branch> {
   found
 }
 
-// This is none for a check that might blow the fuse, or might tell nothing.
+// This is none for a check that might blow the fuse, spoil an ohms reading, or tell nothing.
 fn weigh(check: Check, suspects: [Fault]) -> Hint? {
   claim if result is some(hint) { is_sound(hint, suspects) and hint.check == check }
 
   outcomes = suspects.map(suspect => outcome_of(suspect, check))
-  if outcomes.has(:fuse_blew) { return none }
+  if outcomes.has(:fuse_blew) or outcomes.has(:powered) { return none }
   lefts = outcomes.map(shown => Int(outcomes.count(other => agree(other, shown))))
   most_left = try lefts.max()
   if most_left >= suspects.size { return none }
