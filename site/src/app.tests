@@ -36,6 +36,14 @@ test "the black probe is moved by picking it up, or by a right click" {
   expect probes(tab) == ["Battery −", "Frame"] and display(tab) == "- - -"
 }
 
+test "a double click that places the black probe takes no reading" {
+  tab = open_tab("/")
+  tab.click(css(".lead-black"))
+  tab.double_click("Frame")
+  expect tab.texts(css(".notebook .method")) == []
+  expect probes(tab) == ["Not touching", "Frame"]
+}
+
 test "the display never shows a reading from another setup" {
   tab = open_tab("/")
   tab.right_click("Left harness end, yellow")
