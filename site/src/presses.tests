@@ -5,14 +5,10 @@ import ./state/keys
 
 with test_tabs
 
-// In both, the red probe has been put down and the black one is in hand.
+// In both, the red probe has been put down, so that there's something to read.
 fn open_twins() -> (BrowserTab, BrowserTab) {
   (neat, clumsy) = (open_tab("/"), open_tab("/", browser: "other"))
-  for tab in [neat, clumsy] {
-    tab.click("Tongue")
-    tab.click(css(".lead-black"))
-  }
-
+  for tab in [neat, clumsy] { tab.click("Tongue") }
   (neat, clumsy)
 }
 
@@ -28,11 +24,14 @@ fn expect_alike(neat: BrowserTab, clumsy: BrowserTab) {
 }
 
 test "a double click on any test point does what one click does" {
+  set_time_limit(120s)
   (neat, clumsy) = open_twins()
-  point = each(Point.all)
-  neat.click(point.label)
-  clumsy.double_click(point.label)
-  expect_alike(neat, clumsy)
+  for point in Point.all {
+    for tab in [neat, clumsy] { tab.click(css(".lead-black")) }
+    neat.click(point.label)
+    clumsy.double_click(point.label)
+    expect_alike(neat, clumsy)
+  }
 }
 
 test "a key that's held on any point, switch or connector presses it once" {
@@ -40,20 +39,24 @@ test "a key that's held on any point, switch or connector presses it once" {
   controls = Point.all.map(point => Text(point.label))
     + Switch.all.map(switch => "{switch.label} switch")
     + Connector.all.map(connector => "{connector.label} connector")
-  (control, key) = (each(controls), each("enter", "space"))
+  key = each("enter", "space")
   (neat, clumsy) = open_twins()
-  neat.press_in(control, key)
-  clumsy.focus(control)
-  hold(clumsy, key)
-  expect_alike(neat, clumsy)
+  for control in controls {
+    for tab in [neat, clumsy] { tab.click(css(".lead-black")) }
+    neat.press_in(control, key)
+    clumsy.focus(control)
+    hold(clumsy, key)
+    expect_alike(neat, clumsy)
+  }
 }
 
 test "any shortcut that's held works once" {
   (neat, clumsy) = open_twins()
-  command = each(keys.commands)
-  neat.press(command.keys)
-  hold(clumsy, command.keys)
-  expect_alike(neat, clumsy)
+  for command in keys.commands {
+    neat.press(command.keys)
+    hold(clumsy, command.keys)
+    expect_alike(neat, clumsy)
+  }
 }
 
 test "two quick clicks on a switch turn it off and on again" {

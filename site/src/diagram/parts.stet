@@ -16,6 +16,7 @@ pub view SwitchSymbol(switch: Switch, is_on: Bool, is_disabled: Bool, on.press) 
 
   <Pressable
     is_disabled={is_disabled}
+    is_toggle={true}
     aria-label="{switch.label} switch"
     aria-pressed={is_on}
     transform="translate({at.x} {at.y})"
@@ -36,6 +37,7 @@ pub view ConnectorSymbol(connector: Connector, is_plugged: Bool, is_disabled: Bo
 
   <Pressable
     is_disabled={is_disabled}
+    is_toggle={true}
     aria-label="{connector.label} connector"
     aria-pressed={is_plugged}
     transform="translate({pins[0].x} 0)"

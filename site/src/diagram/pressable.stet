@@ -1,7 +1,8 @@
-// A part of the diagram that works as a button, for the pointer and for the keyboard.
-pub view Pressable(is_disabled: Bool, on.press, children: view(), ...g) {
-  fn press() {
-    if not is_disabled { on.press() }
+// A part of the diagram that works as a button, for the pointer and for the keyboard. A key that's
+// held is one press. So is a double click, unless it's on a toggle, where it means off and on again.
+pub view Pressable(is_disabled: Bool, is_toggle: Bool = false, on.press, children: view(), ...g) {
+  fn press(is_repeat: Bool) {
+    if not is_disabled and not is_repeat { on.press() }
   }
 
   // The diagram's frame would take two quick presses as a wish to zoom in.
@@ -15,9 +16,9 @@ pub view Pressable(is_disabled: Bool, on.press, children: view(), ...g) {
     tabindex={if is_disabled { -1 } else { 0 }}
     aria-disabled={is_disabled}
     on.pointerdown={keep_from_zooming(event)}
-    on.click={press()}
-    on.keydown.enter.prevent={press()}
-    on.keydown.space.prevent={press()}
+    on.click={press(event.click_count > 1 and not is_toggle)}
+    on.keydown.enter.prevent={press(event.repeat)}
+    on.keydown.space.prevent={press(event.repeat)}
     ...
   >
     children()

@@ -15,7 +15,7 @@ pub const commands: List<Command<Action>> = [
 var listener = shortcuts.Listener()
 
 pub fn press(event: KeyEvent) {
-  if game.is_naming or game.current.ending() is not none { return }
+  if event.repeat or game.is_naming or game.current.ending() is not none { return }
   pressed = @listener.press(event, commands) else return
   match pressed {
     :volts => meter.turn_to(:volts)
