@@ -259,3 +259,26 @@ test "switches and connectors are drawn as they stand" {
   expect tab.count(css("[aria-label='Tail switch'] .blade.open")) == 1
   expect tab.texts(css("[aria-label$='connector'] text")) == ["Unplug", "Plug in", "Unplug"]
 }
+
+// Both spots are on the connector's housing, the first by a test point and the second by the probe.
+test "a click near the edge of a connector plugs it in, and takes no reading" {
+  (x, y) = each((781.0, 110.0), (833.0, 160.0))
+  tab = open_tab("/")
+  for target in ["Right pigtail, green", "Right lamp connector"] { tab.click(target) }
+  wait(1s)
+  tab.point_at(css("#diagram"), x, y)
+  tab.pointer_down()
+  tab.pointer_up()
+  expect tab.texts(css(".notebook .setup")) == ["All switches on"]
+  expect tab.attribute("Right lamp connector", "aria-pressed") == "true"
+}
+
+test "a probe can be dragged by the middle of its handle, which lies beside the next point" {
+  tab = open_tab("/")
+  tab.click("Junction, green")
+  tab.point_at(css("#diagram"), 605, 286)
+  tab.pointer_down()
+  tab.point_at(css("#diagram"), 885, 376)
+  tab.pointer_up()
+  expect probes(tab)[0] == "Frame"
+}
