@@ -8,24 +8,15 @@ would miss a new class, style or tooltip that gave the fault away.
 """
 import difflib
 import functools
-import http.server
 import json
-import os
 import re
-import shutil
-import subprocess
 import sys
-import tempfile
-import threading
 from concurrent.futures import ThreadPoolExecutor
+
+from chromium import open_browser, serve_site
 
 TRAILERS = range(1, 51)
 BROWSER_COUNT = 3
-
-# A saved course is on the trailer after its last score.
-SCORE = {
-    "ending": {"fault": {"broken": "strap"}, "verdict": "gave_up"}, "checks": 0, "useful_checks": 0,
-}
 
 # These are the controls to click, in order. One that isn't on the page is passed over.
 HINTS = ["Hint", "Suggest a check"]
@@ -82,80 +73,19 @@ TAKE_TOUR = """async labels => {
 }"""
 
 
-class Browser:
-    """One tab of Chromium, which is driven by the DevTools protocol over pipes 3 and 4."""
-
-    def __init__(self, profile):
-        named = os.environ.get("CHROME") or os.environ.get("CHROME_PATH")
-        found = map(shutil.which, ["chromium", "chromium-browser", "google-chrome"])
-        program = named or next(filter(None, found), None) or sys.exit("Chromium wasn't found.")
-        flags = ["--headless", "--remote-debugging-pipe", f"--user-data-dir={profile}"]
-        flags += ["--disable-background-networking", "--disable-gpu"]
-        if os.environ.get("STET_NO_BROWSER_SANDBOX") == "1":
-            flags.append("--no-sandbox")  # That's as for the Chromium that stet starts.
-        self.process = subprocess.Popen(
-            ["sh", "-c", 'exec "$@" 3<&0 4>&1 >/dev/null 2>&1', "sh", program, *flags],
-            stdin=subprocess.PIPE,
-            stdout=subprocess.PIPE,
-        )
-        self.unread, self.events, self.session = b"", [], {}
-        target = self.call("Target.createTarget", url="about:blank")
-        self.session = self.call("Target.attachToTarget", flatten=True, **target)
-        self.call("Page.enable")
-        self.call("Page.addScriptToEvaluateOnNewDocument", source=NO_TIMERS_OR_CHANCE)
-
-    def receive(self):
-        while b"\0" not in self.unread:
-            self.unread += self.process.stdout.read1() or sys.exit("Chromium has stopped.")
-        text, self.unread = self.unread.split(b"\0", 1)
-        message = json.loads(text)
-        self.events.append(message.get("method"))
-        return message
-
-    def call(self, method, **params):
-        request = {"id": 1, "method": method, "params": params, **self.session}
-        self.process.stdin.write(json.dumps(request).encode() + b"\0")
-        self.process.stdin.flush()
-        while "id" not in (reply := self.receive()):
-            pass
-        if "error" in reply or "exceptionDetails" in reply["result"]:
-            sys.exit(f"{method} failed: {reply}")
-        return reply["result"]
-
-    def take_tour(self, address, trailer):
-        course = json.dumps({"finished": [SCORE] * (trailer - 1), "moves": []})
-        source = f"localStorage.setItem('course', {json.dumps(course)})"
-        script = self.call("Page.addScriptToEvaluateOnNewDocument", source=source)
-        self.events.clear()
-        self.call("Page.navigate", url=address)
-        while "Page.loadEventFired" not in self.events:
-            self.receive()
-        self.call("Page.removeScriptToEvaluateOnNewDocument", **script)
-        code = f"({TAKE_TOUR})({json.dumps(TOUR)})"
-        reply = self.call("Runtime.evaluate", expression=code, awaitPromise=True, returnByValue=True)
-        return reply["result"]["value"]
-
-    def close(self):
-        self.process.communicate()  # Chromium ends when its pipe is closed.
-
-
-class QuietFiles(http.server.SimpleHTTPRequestHandler):
-    def log_message(self, *_):
-        pass
-
-
 def differences(one, other):
     tags = [markup.replace("<", "\n<").splitlines() for markup in (one, other)]
     return "\n".join(list(difflib.unified_diff(*tags, n=1, lineterm=""))[2:30])
 
 
 def take_tours(address, trailers):
-    with tempfile.TemporaryDirectory(ignore_cleanup_errors=True) as profile:
-        browser = Browser(profile)
-        try:
-            return [(trailer, browser.take_tour(address, trailer)) for trailer in trailers]
-        finally:
-            browser.close()
+    tours = []
+    with open_browser() as browser:
+        browser.call("Page.addScriptToEvaluateOnNewDocument", source=NO_TIMERS_OR_CHANCE)
+        for trailer in trailers:
+            browser.open_trailer(address, trailer)
+            tours.append((trailer, browser.evaluate(f"({TAKE_TOUR})({json.dumps(TOUR)})")))
+    return tours
 
 
 def compare(tours):
@@ -186,10 +116,7 @@ def compare(tours):
 
 
 def main():
-    files = functools.partial(QuietFiles, directory=os.environ["SITE"])
-    server = http.server.ThreadingHTTPServer(("127.0.0.1", 0), files)
-    threading.Thread(target=server.serve_forever, daemon=True).start()
-    address = f"http://127.0.0.1:{server.server_port}/"
+    address = serve_site()
     shares = [TRAILERS[first::BROWSER_COUNT] for first in range(BROWSER_COUNT)]
     with ThreadPoolExecutor() as pool:
         compare(sum(pool.map(functools.partial(take_tours, address), shares), []))
