@@ -55,6 +55,14 @@ pub fn point_near(tip: Spot) -> Point? {
   if distance(spot_of(nearest), tip) <= probe_reach { nearest } else { none }
 }
 
+// A test point takes the clicks in a circle round it. Beside a connector, that circle is moved this
+// far to the right, to clear the housing when it's pulled apart.
+pub fn reach_shift(point: Point) -> F64 {
+  pins = Part.all.filter(part => wiring.connector_of(part) is not none)
+  beside = pins.first_where(pin => pin.from == point or pin.to == point) else return 0.0
+  if spot_of(point).x < middle_of(beside).x { -10.0 } else { 10.0 }
+}
+
 pub type Color = red | green | brown | yellow | white
 
 pub table color_of(part: Part) -> Color {

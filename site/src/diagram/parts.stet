@@ -58,14 +58,14 @@ pub view ConnectorSymbol(connector: Connector, is_plugged: Bool, is_disabled: Bo
 }
 
 pub view FuseSymbol(is_blown: Bool, is_disabled: Bool, on.press) {
+  <path class="wire red" d="M70 140 H170"/>
   <Pressable
     is_disabled={is_disabled or not is_blown}
     aria-label={if is_blown { "Replace the blown fuse" } else { "Fuse, which is good" }}
     transform="translate(120 140)"
     on.press={on.press()}
   >
-    <path class="wire red" d="M-50 0 H50"/>
-    <rect class="fuse" class.blown={is_blown} x="-30" y="-15" width="60" height="30" rx="6"/>
+    <rect class="fuse" class.blown={is_blown} x="-28" y="-15" width="56" height="30" rx="6"/>
     if is_blown {
       <path class="element" d="M-24 0 q8 -12 16 -5 M24 0 q-8 12 -16 5"/>
       <text class="alarm" y="34">"Blown!"</text>

@@ -1,5 +1,5 @@
 // A part of the diagram that works as a button, for the pointer and for the keyboard. A key that's
-// held is one press. So is a double click, unless it's on a toggle, where it means off and on again.
+// held is one press. So is a double click, except on a toggle, where it means off and on again.
 pub view Pressable(is_disabled: Bool, is_toggle: Bool = false, on.press, children: view(), ...g) {
   fn press(is_repeat: Bool) {
     if not is_disabled and not is_repeat { on.press() }

@@ -11,11 +11,13 @@ const resting_place = spot(290, 510)
 data Drag { from: Spot, tip: Spot }
 
 pub view Probes(hookup: Hookup, is_disabled: Bool = false) {
-  <DraggableProbe probe={:black} point={hookup.black} is_disabled={is_disabled}/>
-  <DraggableProbe probe={:red} point={hookup.red} is_disabled={is_disabled}/>
   for point in Point.all {
     <TestPoint point={point} hookup={hookup} is_disabled={is_disabled}/>
   }
+
+  // These go on top, since a probe's handle lies within the reach of the next point down.
+  <DraggableProbe probe={:black} point={hookup.black} is_disabled={is_disabled}/>
+  <DraggableProbe probe={:red} point={hookup.red} is_disabled={is_disabled}/>
 }
 
 view TestPoint(point: Point, hookup: Hookup, is_disabled: Bool) {
@@ -29,7 +31,8 @@ view TestPoint(point: Point, hookup: Hookup, is_disabled: Bool) {
     on.press={meter.touch(meter.in_hand, point)}
     on.contextmenu.prevent={if not is_disabled { meter.touch(:black, point) }}
   >
-    <circle class="reach" r="20"/>
+    <circle class="highlight" r="20"/>
+    <circle class="reach" cx={layout.reach_shift(point)} r="20"/>
     <circle
       class="pad"
       class.red={hookup.red == point}
@@ -85,7 +88,6 @@ view DraggableProbe(probe: Probe, point: Point?, is_disabled: Bool) {
       on.pointerup={let_go()}
       on.pointercancel={@drag = none}
     >
-      <rect x="-15" y="20" width="30" height="66" fill="transparent"/>
       <path class="needle" d="M0 0 V26"/>
       <path class="body" d="M-4 22 h8 l2 10 h6 v5 h-5 v40 l-3 9 h-8 l-3 -9 v-40 h-5 v-5 h6 Z"/>
     </g>
