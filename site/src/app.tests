@@ -235,6 +235,17 @@ test "a hunt can be played on a phone" {
   expect tab.is_visible("Right, but lucky") and not tab.overflows_horizontally(css("html"))
 }
 
+test "a probe can be dragged with a finger" {
+  tab = open_blank_tab()
+  tab.add_touch_screen()
+  tab.resize(820, 1100)
+  tab.visit("/")
+  tab.finger_down(css("#diagram"), 275, 566)
+  tab.finger_move(css("#diagram"), 295, 286)
+  tab.finger_up()
+  expect probes(tab)[0] == "Socket, green"
+}
+
 test "random clicks and reloads never break the page" {
   set_time_limit(120s)
   open_tab("/").run_random_steps(150)
