@@ -80,9 +80,12 @@ view DraggableProbe(probe: Probe, point: Point?, is_disabled: Bool) {
     if @drag is not none and layout.point_near(@tip) is some(target) {
       <circle class="landing" cx={spot_of(target).x} cy={spot_of(target).y} r="18"/>
     }
+    // Preventing touchstart keeps a finger's drag from becoming a scroll. touch-action would do
+    // that only for the whole <svg>, by which the page couldn't then be scrolled.
     <g
       class="grip"
       transform="translate({@tip.x} {@tip.y}) rotate(15)"
+      on.touchstart.prevent={}
       on.pointerdown={grab(event)}
       on.pointermove={follow(event)}
       on.pointerup={let_go()}
