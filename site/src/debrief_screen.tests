@@ -177,6 +177,18 @@ test "a short's complaint is replayed with its fuse blown" {
   expect tab.is_visible("Blown!") and lamps(tab) == "dark dark dark dark"
 }
 
+const present_caption = "Replay. The moving dots are the current in the wires."
+const past_caption = "Replay. The moving dots are the current just before the fuse blew."
+
+test "the replay doesn't say that current is flowing through a blown fuse" {
+  tab = open_tab("/")
+  skip_trailers(tab, 2)
+  answer(tab, "Short", "Shorted brown harness wire")
+  expect tab.is_visible("Blown!") and tab.count(css(".current[data-part=left_turn_bulb]")) == 1
+  expect not tab.is_visible(present_caption)
+  expect tab.is_visible(past_caption)
+}
+
 test "the faults that never fit the complaint are listed at every step" {
   tab = finish_a_hunt()
   select_step(tab, 1)
