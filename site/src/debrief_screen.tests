@@ -1,5 +1,7 @@
 import test_tabs { BrowserTab, css, open_tab, wait }
-import ./page_helpers { answer, display, lamps, marked, skip_trailers }
+import ./circuit/faults
+import ./circuit/wiring { Bulb }
+import ./page_helpers { answer, display, lamps, marked, open_trailer_with, skip_trailers }
 
 with test_tabs
 
@@ -187,6 +189,28 @@ test "the replay doesn't say that current is flowing through a blown fuse" {
   expect tab.is_visible("Blown!") and tab.count(css(".current[data-part=left_turn_bulb]")) == 1
   expect not tab.is_visible(present_caption)
   expect tab.is_visible(past_caption)
+}
+
+test "with any fault, the replay's current fits its fuse and lit bulbs, or is said to be past" {
+  set_time_limit(120s)
+  tab = open_trailer_with(each(faults.all()))
+  for target in ["Tail switch", "Frame", "Name the fault", "Give up, and show me"] {
+    tab.click(target)
+  }
+
+  for step, outcome in tab.texts(css(".timeline .outcome")) {
+    select_step(tab, step)
+    is_past = outcome == "The fuse blows"
+    expect tab.is_visible(if is_past { past_caption } else { present_caption })
+    if is_past { continue }
+    if tab.is_visible("Blown!") { expect tab.count(css(".current")) == 0 }
+
+    // A dark bulb may carry current too, if it's too little to light it.
+    glows = lamps(tab).words().list().map(glow => Text(glow))
+    for bulb in Bulb.all.filter(bulb => glows[Int(bulb)] != "dark") {
+      expect tab.count(css(".current[data-part={bulb.part.name}]")) == 1
+    }
+  }
 }
 
 test "the faults that never fit the complaint are listed at every step" {
