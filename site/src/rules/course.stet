@@ -26,14 +26,33 @@ pub fn Course.current_hunt(self) -> Hunt {
   claim comes_from(@moves, result.notebook)
   claim result.hides(fault_of(@trailer_number()))
 
+  // The page gets each hunt from here, so this is what carries Hunt.play's claims over to it.
+  claim identical(some(result), @hunt_after(@moves.size))
+
   var current = Hunt(fault_of(@trailer_number()))
   for count, move in @moves {
     invariant if leave_fuse_blown(@moves[..count]) { not current.has_fuse_to_lose() }
     invariant current.hides(fault_of(@trailer_number()))
+    invariant identical(some(current), @hunt_after(count))
 
     current.play(move)
   }
 
+  current
+}
+
+// Each move is played once, on the hunt that the one before it left.
+spec fn Course.hunt_after(self, count: Int) -> Hunt? {
+  if count <= 0 { return begun(@trailer_number()) }
+  played(try @hunt_after(count - 1), try @moves.get(count - 1))
+}
+
+// These two are only for that spec. Their results are optional, since a proof has to allow for a
+// solver that doesn't return.
+fn begun(trailer_number: Int) -> Hunt? { Hunt(fault_of(trailer_number)) }
+
+fn played(take current: Hunt, move: Move) -> Hunt? {
+  current.play(move)
   current
 }
 
