@@ -94,6 +94,7 @@ fn leave_fuse_blown(moves: [Move]) -> Bool {
 pub fn Course.scores(self) -> List<Score> {
   // A score names its fault, so the logbook mustn't get one early.
   claim if @current_hunt().ending() is none { result == @finished }
+  claim if @current_hunt().ending() is not none { adds_score(@current_hunt(), @finished, result) }
 
   latest = score_of(@current_hunt()) else return @finished
   @finished + [latest]
@@ -102,9 +103,23 @@ pub fn Course.scores(self) -> List<Score> {
 // This does nothing until the current hunt is over.
 pub fn Course.move_on(edit self) {
   claim if (old self).current_hunt().ending() is none { identical(self, old self) }
+  claim if (old self).current_hunt().ending() is not none {
+    adds_score((old self).current_hunt(), old @finished, @finished) and @moves.is_empty()
+  }
 
   @finished.push(score_of(@current_hunt()) else return)
   @moves.clear()
+}
+
+// Whether a logbook keeps all of its earlier scores, and has just one more, which is this hunt's.
+// The complaint isn't a check.
+spec fn adds_score(ended: Hunt, earlier: [Score], later: [Score]) -> Bool {
+  score = later.last() else return false
+  entries = ended.notebook.entries
+  later == earlier + [score]
+    and ended.ending() == score.ending
+    and score.checks == entries.size - 1 >= 0
+    and score.useful_checks == entries[1..].count(entry => not entry.crossed_off.is_empty())
 }
 
 fn score_of(ended: Hunt) -> Score? {

@@ -248,6 +248,7 @@ fn Hunt.write_down(edit self, reading: Reading) {
 
 fn Hunt.judge(self, accused: Fault) -> Verdict {
   claim (result is :wrong(_)) == (accused != @fault)
+  claim result is :proved | :lucky or result == :wrong(accused)
   claim (result == :proved) == every suspect in @notebook.suspects { suspect == accused }
 
   if accused != @fault { return :wrong(accused) }
