@@ -19,6 +19,8 @@ pub view Current(trailer: Trailer) {
       style.animation-duration="{(1.0 / amps.abs().sqrt()).clamp(0.25, 3.0)}s"
     />
   }
+
   which = if trailer.blows_fuse() { "just before the fuse blew" } else { "in the wires" }
+
   <text x="24" y="44">"Replay. The moving dots are the current {which}."</text>
 }
