@@ -6,6 +6,16 @@ test "each round of 50 trailers has every fault" {
   expect Set.of(List.filled_by(50, i => fault_of(first + i))).size == faults.all().size
 }
 
+// A saved hunt doesn't record its fault. If a new part or another shuffle changed this order, a
+// hunt that's under way would reopen with a different fault, and different readings in its
+// notebook.
+test "each trailer keeps the fault that saved hunts were played with" {
+  expect [1, 5, 6, 25, 50, 51, 52].map(fault_of) == [
+    :broken(:yellow_rear), :broken(:tail_switch), :corroded(:negative_cable),
+    :broken(:left_tail_lead), :broken(:left_bolt), :broken(:green_front), :corroded(:white_wire),
+  ]
+}
+
 test "the next trailer comes only once the hunt is over" {
   var course = Course { moves: [:measure(:volts, :frame, :frame)] }
   course.move_on()
