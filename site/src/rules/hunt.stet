@@ -149,6 +149,7 @@ pub fn Hunt.ending(self) -> Ending? {
 
 pub fn Hunt.hint(self) -> Hint? {
   claim if result is some(hint) { coach.is_sound(hint, @notebook.suspects) }
+  claim if result is some(hint) { @setup.is_fuse_blown or not hint.check.setup.is_fuse_blown }
 
   coach.best_hint(@notebook.suspects, @setup)
 }
