@@ -167,6 +167,29 @@ test "a saved hunt opens as it was left, even if one of its moves says that a go
   expect tab.texts(css(".notebook .setup")) == ["All switches on, trailer unplugged, fuse blown"]
 }
 
+// The page wrote this when it had only one course.
+const early_save = `{"finished":[`
+  + `{"ending":{"fault":{"broken":"yellow_rear"},"verdict":"proved"},"checks":2,"useful_checks":2},`
+  + `{"ending":{"fault":{"corroded":"left_bolt"},"verdict":{"wrong":{"shorted":"brown_harness"}}},`
+  + `"checks":1,"useful_checks":0}],"moves":[{"arrange":{"switches_on":[true,true,true],`
+  + `"connectors_plugged":[false,true,true],"is_fuse_blown":true}},`
+  + `{"measure":["ohms","junction_tail","frame"]}]}`
+
+test "an early save opens with the same notebook, bench and logbook" {
+  tab = open_tab("/")
+  tab.store(:local, "course", early_save)
+  tab.reload()
+  expect tab.is_visible("Trailer 3 · The complaint") and tab.is_visible("Blown!")
+  expect tab.texts(css(".notebook li"))
+    == ["1 0.1 Ω Junction, brown → Frame All switches on, trailer unplugged, fuse blown"]
+  expect tab.texts(css("[aria-label$='connector'] text")) == ["Plug in", "Unplug", "Unplug"]
+  expect tab.count(css(".switch.on")) == 3
+  tab.click("Logbook")
+  cells = tab.texts(css("tbody td"))
+  expect cells[..5] == ["2", "Corroded left ground bolt", "Missed", "1", "0"]
+  expect cells[5..] == ["1", "Broken rear yellow wire", "Found and proved", "2", "2"]
+}
+
 test "saved text that can't be read starts the course again" {
   tab = open_tab("/")
   tab.store(:local, "course", `{"moves": [7]}`)

@@ -1,4 +1,7 @@
 import ../circuit/faults
+import ../circuit/setup { every_setup }
+import ../fingerprints { fingerprint }
+import ../wording
 import ./hunt { Hunt }
 
 test "the first hint for a dead turn lamp is halfway along its wire" {
@@ -51,4 +54,18 @@ fn expect_true_branches(suspects: [Fault]) {
     expect foretold.filter(branch => agree(branch.outcome, shown)).map(branch => branch.left)
       == [left]
   }
+}
+
+test "on every bench, each complaint gets the hint that it always has" {
+  set_time_limit(120s)
+  var lines = List<Text>()
+  for group in groups_by_complaint() {
+    for bench in every_setup() {
+      check = best_hint(group, bench)?.check else continue
+      mode = if check.method is :meter(dial, _, _) { dial.name } else { "" }
+      lines.push("{wording.setup_text(check.setup)}: {wording.method_text(check.method)} {mode}")
+    }
+  }
+
+  expect fingerprint(lines) == "1b729fae4d058edb"
 }

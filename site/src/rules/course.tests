@@ -1,5 +1,6 @@
 import ../circuit/setup { Setup }
 import ../circuit/trailer { Trailer }
+import ../fingerprints { fingerprint }
 
 test "each round of 50 trailers has every fault" {
   first = each(1, 51, 101)
@@ -14,6 +15,7 @@ test "each trailer keeps the fault that saved hunts were played with" {
     :broken(:yellow_rear), :broken(:tail_switch), :corroded(:negative_cable),
     :broken(:left_tail_lead), :broken(:left_bolt), :broken(:green_front), :corroded(:white_wire),
   ]
+  expect fingerprint(List.filled_by(1000, i => fault_of(i + 1).label())) == "207943351e507f41"
 }
 
 test "the next trailer comes only once the hunt is over" {
