@@ -135,8 +135,7 @@ test "a short blows each new fuse until it's unplugged" {
   tab.click("Right lamp connector")
   tab.click("Replace the blown fuse")
   expect lamps(tab) == "dark dark bright bright"
-  expect tab.texts(css(".notebook .outcome"))
-    == ["Right turn and right tail dead", "The fuse blows"]
+  expect tab.texts(css(".notebook .outcome")) == ["Every bulb as it should be", "The fuse blows"]
 }
 
 test "a click in a tab that's behind doesn't blow the fuse that another has just put in" {

@@ -108,14 +108,14 @@ fn expect_bench(tab: BrowserTab, onlooker: Onlooker) {
   expect tab.is_visible("Blown!") == bench.is_fuse_blown
   seen = Model(onlooker.fault, bench).shows(:look)
   expect lamps(tab) == Bulb.all.map(bulb => Text(seen.glow(bulb).name)).join(" ")
-  expect display(tab) == (onlooker.display().map(wording.outcome_text) else "- - -")
+  expect display(tab)
+    == (onlooker.display().map(shown => wording.outcome_text(shown, bench)) else "- - -")
 }
 
 fn expect_notebook(tab: BrowserTab, notes: [Reading]) {
   checks = notes[1..].reversed()
-  expect tab.texts(css("aside h2")) == [wording.outcome_text(notes[0].outcome)]
-  expect tab.texts(css(".notebook .outcome"))
-    == checks.map(one => wording.outcome_text(one.outcome))
+  expect tab.texts(css("aside h2")) == [wording.reading_text(notes[0])]
+  expect tab.texts(css(".notebook .outcome")) == checks.map(one => wording.reading_text(one))
   expect tab.texts(css(".notebook .method"))
     == checks.map(one => wording.method_text(one.check.method))
   expect tab.texts(css(".notebook .setup"))

@@ -1,12 +1,14 @@
 // How checks and their outcomes are put into words.
-import ./circuit/readings { Glow, Method, Outcome }
+import ./circuit/readings { Glow, Method, Outcome, Reading, sound_lamps }
 import ./circuit/setup { Setup }
 import ./circuit/wiring { Bulb, Connector, Switch }
 import ./rules/steps { Step }
 
-pub fn outcome_text(outcome: Outcome) -> Text {
+pub fn reading_text(reading: Reading) -> Text { outcome_text(reading.outcome, reading.check.setup) }
+
+pub fn outcome_text(outcome: Outcome, bench: Setup) -> Text {
   match outcome {
-    :lamps(_) => lamps_text(outcome)
+    :lamps(_) => lamps_text(outcome, sound_lamps(bench))
     :fuse_blew => "The fuse blows"
     :centivolts(centivolts) => "{(F64(centivolts) / 100.0).to_fixed(2)} V"
     :deciohms(deciohms) => "{(F64(deciohms) / 10.0).to_fixed(1)} Ω"
@@ -65,15 +67,30 @@ fn phrase_for(step: Step) -> Phrase {
 
 fn switch_name(switch: Switch) -> Text { "the {switch.label} switch" }
 
-fn lamps_text(lamps: Outcome) -> Text {
-  var phrases = List<Text>()
-  for (glow, word) in [(Glow.dark, "dead"), (Glow.dim, "dim")] {
-    bulbs = Bulb.all.filter(bulb => lamps.glow(bulb) == glow).map(bulb => Text(bulb.label))
-    if bulbs.size == Bulb.all.size { return "Every bulb {word}" }
-    if not bulbs.is_empty() { phrases.push("{listed(bulbs)} {word}") }
-  }
+// The ways in which a bulb can differ from a sound trailer's.
+table Symptom  | should_be: Glow | glow: Glow | word: Str {
+  dead         | :bright         | :dark      | "dead"
+  dim          | :bright         | :dim       | "dim"
+  stray_dim    | :dark           | :dim       | "dim"
+  stray_bright | :dark           | :bright    | "bright"
+}
 
-  if phrases.is_empty() { "Every bulb bright" } else { in_sentence_case(phrases.join(", ")) }
+fn lamps_text(lamps: Outcome, sound: Outcome) -> Text {
+  phrases = Symptom.all.filter_map(symptom => symptom_text(symptom, lamps, sound))
+  if phrases.is_empty() { return "Every bulb as it should be" }
+  in_sentence_case(phrases.join(", "))
+}
+
+// This is none if no bulb has the symptom.
+fn symptom_text(symptom: Symptom, lamps: Outcome, sound: Outcome) -> Text? {
+  names = Bulb.all
+    .filter(bulb => sound.glow(bulb) == symptom.should_be and lamps.glow(bulb) == symptom.glow)
+    .map(bulb => Text(bulb.label))
+  if names.is_empty() { return none }
+  is_every = names.size == Bulb.all.size
+  phrase = "{if is_every { "every bulb" } else { listed(names) }} {symptom.word}"
+  if symptom.should_be == :bright { return phrase }
+  "{phrase} when {if is_every or names.size == 1 { "it" } else { "they" }} should be off"
 }
 
 // Joins names as in "a, b and c".

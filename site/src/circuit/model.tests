@@ -97,12 +97,12 @@ table chafed_point(run: Run) -> Point {
 data Piece { part: Part, from: Point, to: Point, ohms: F64 }
 
 // The parts that can carry current.
-fn pieces_of(fault: Fault, setup: Setup) -> List<Piece> {
+fn pieces_of(fault: Fault?, setup: Setup) -> List<Piece> {
   var pieces = List<Piece>()
   for strand in strands {
     var from = strand.start
     for (part, milliohms, to) in strand.parts {
-      rust = if fault is :corroded(ground) and ground.name == part.name { 4.0 } else { 0.0 }
+      rust = if fault is some(:corroded(ground)) and ground.name == part.name { 4.0 } else { 0.0 }
       if fault != :broken(part) and not is_parted(part, setup) {
         pieces.push(Piece { part, from, to, ohms: F64(milliohms) / 1000.0 + rust })
       }
@@ -163,12 +163,13 @@ fn Mesh.solder(edit self, from: Point, to: Point, ohms: F64) {
 // `load` is all but the battery, and `whole` has the battery's own resistance too.
 pub type Model { pieces: List<Piece>, load: Mesh, whole: Mesh, battery_amps: F64 }
 
-pub fn Model.new(fault: Fault, setup: Setup) -> Model {
+// With no fault, it's a sound trailer.
+pub fn Model.new(fault: Fault?, setup: Setup) -> Model {
   pieces = pieces_of(fault, setup)
   var load = Mesh()
   if not setup.is_fuse_blown { load.solder(:fuse_in, :fuse_out, 0.01) }
   for piece in pieces { load.solder(piece.from, piece.to, piece.ohms) }
-  if fault is :shorted(run) { load.solder(chafed_point(run), :frame, 0.1) }
+  if fault is some(:shorted(run)) { load.solder(chafed_point(run), :frame, 0.1) }
 
   var whole = copy load
   whole.solder(:battery_plus, :battery_minus, 0.01)

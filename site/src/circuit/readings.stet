@@ -56,6 +56,15 @@ pub fn outcome_of(fault: Fault, check: Check) -> Outcome {
   }
 }
 
+// How the lamps look on a trailer that has nothing wrong with it.
+pub fn sound_lamps(setup: Setup) -> Outcome {
+  is_fed = not setup.is_fuse_blown and setup.is_plugged(:trailer)
+  :lamps(Bulb.all.map(bulb => {
+    is_lit = is_fed and setup.is_on(bulb.switch) and setup.is_plugged(bulb.lamp)
+    if is_lit { Glow.bright } else { Glow.dark }
+  }))
+}
+
 // Whether a trailer with this fault could have given the reading.
 pub fn fits(fault: Fault, reading: Reading) -> Bool {
   claim result == not contradict(outcome_of(fault, reading.check), reading.outcome)

@@ -24,6 +24,10 @@ test "every fault leaves some lamp dim or dead" {
   }
 }
 
+test "in any setup, a sound trailer's lamps match the model with no fault" {
+  for setup in every_setup() { expect sound_lamps(setup) == Model(none, setup).shows(:look) }
+}
+
 test "the ohmmeter needs the power off" {
   fault = Fault.broken(:yellow_rear)
   expect measure(fault, all_on, :ohms, :junction_left, :left_turn_harness) == :powered

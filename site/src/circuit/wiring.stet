@@ -98,11 +98,11 @@ pub table Connector | label: Str {
   left_lamp         | "Left lamp"
 }
 
-pub table Bulb | label: Str   | part: Part {
-  right_turn   | "Right turn" | :right_turn_bulb
-  right_tail   | "Right tail" | :right_tail_bulb
-  left_tail    | "Left tail"  | :left_tail_bulb
-  left_turn    | "Left turn"  | :left_turn_bulb
+pub table Bulb | label: Str   | part: Part       | switch: Switch | lamp: Connector {
+  right_turn   | "Right turn" | :right_turn_bulb | :right_turn    | :right_lamp
+  right_tail   | "Right tail" | :right_tail_bulb | :tail          | :right_lamp
+  left_tail    | "Left tail"  | :left_tail_bulb  | :tail          | :left_lamp
+  left_turn    | "Left turn"  | :left_turn_bulb  | :left_turn     | :left_lamp
 }
 
 // The connector that a part is a pin of.

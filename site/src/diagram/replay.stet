@@ -21,7 +21,7 @@ pub view Replay(entry: Entry, is_complaint: Bool, truth: Fault) {
     if check.method is :meter(mode, red, black) {
       <Probes hookup={Hookup { mode, red, black }} is_disabled={true}/>
       <rect class="little-meter" x="24" y="560" width="220" height="68" rx="16"/>
-      <text class="digits" x="226" y="608">{wording.outcome_text(entry.reading.outcome)}</text>
+      <text class="digits" x="226" y="608">{wording.reading_text(entry.reading)}</text>
     }
     // The complaint crosses off so many faults that their markers would bury the diagram.
     if not is_complaint {

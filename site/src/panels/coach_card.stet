@@ -54,7 +54,7 @@ view Suggestion(hint: Hint, suspects: [Fault]) {
     for i, branch in coach.branches(hint.check, suspects) key i {
       <li>
         if branch.outcome is :centivolts(_) | :deciohms(_) { "About " }
-        <b>{wording.outcome_text(branch.outcome)}</b>
+        <b>{wording.outcome_text(branch.outcome, hint.check.setup)}</b>
         " would fit {branch.left} of them."
       </li>
     }

@@ -270,7 +270,8 @@ fn expect_good_advice(fault: Fault, before_asking: [Fiddle], after_asking: [Fidd
     listed = tab.texts(css(".branches b"))
     is_look = words(tab).ends_with("Watch the lamps.")
     follow_by_hand(tab)
-    shown = if is_look { wording.outcome_text(saved_hunt(tab).lamps()) } else { display(tab) }
+    saved = saved_hunt(tab)
+    shown = if is_look { wording.outcome_text(saved.lamps(), saved.setup) } else { display(tab) }
     expect listed.any(outcome => is_about(shown, outcome))
     expect suspects_left(tab) < suspects
   }

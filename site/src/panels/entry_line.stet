@@ -5,7 +5,7 @@ import ../wording
 pub view EntryLine(number: Int, reading: Reading) {
   <span class="entry">
     <span class="entry-number">{number}</span>
-    <b class="outcome">{wording.outcome_text(reading.outcome)}</b>
+    <b class="outcome">{wording.reading_text(reading)}</b>
     <span class="method">
       if number == 0 { "The complaint" } else { {wording.method_text(reading.check.method)} }
     </span>

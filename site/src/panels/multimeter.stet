@@ -8,7 +8,9 @@ import ../wording
 pub view Multimeter(hookup: Hookup, display: Outcome?, is_disabled: Bool = false) {
   <fieldset class="meter" aria-label="Multimeter" disabled={is_disabled}>
     <div class="screen" role="status">
-      <span class="digits">{display.map(wording.outcome_text) else "- - -"}</span>
+      <span class="digits">
+        {display.map(shown => wording.outcome_text(shown, game.current.setup)) else "- - -"}
+      </span>
       <span class="caption">
         if not is_disabled { {caption(hookup, display)} }
       </span>

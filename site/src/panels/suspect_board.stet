@@ -44,7 +44,8 @@ pub view SuspectBoard(notebook: Notebook, step: Int, truth: Fault, on.select: In
 
 view SuspectCard(fault: Fault, entry: Entry, is_true: Bool) {
   fate = entry.fate_of(fault)
-  shown = wording.outcome_text(outcome_of(fault, entry.reading.check))
+  check = entry.reading.check
+  shown = wording.outcome_text(outcome_of(fault, check), check.setup)
 
   <li class="{fate.name}" class.true-fault={is_true}>
     <b>{fault.label()}</b>
