@@ -193,7 +193,7 @@ test "the replay doesn't say that current is flowing through a blown fuse" {
 
 test "with any fault, the replay's current fits its fuse and lit bulbs, or is said to be past" {
   set_time_limit(120s)
-  tab = open_trailer_with(each(faults.all()))
+  tab = open_trailer_with(each(faults.Level.basic.suspects()))
   for target in ["Tail switch", "Frame", "Name the fault", "Give up, and show me"] {
     tab.click(target)
   }

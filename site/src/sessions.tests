@@ -23,7 +23,8 @@ type Click =
 
 // Each fault gets its own series of clicks.
 fn clicks_for(fault: Fault, count: Size) -> List<Click> {
-  var dice = random.new(faults.all().find(fault) else panic("there's no such fault"))
+  var dice =
+    random.new(faults.Level.basic.suspects().find(fault) else panic("there's no such fault"))
   List.filled_by(count, _ => match dice.below(10) {
     0 | 1 => Click.flip(Switch.all[dice.below(3)])
     2 | 3 => Click.toggle(Connector.all[dice.below(3)])
@@ -55,7 +56,7 @@ data Onlooker {
   red: Point? = none,
   black: Point = :battery_minus,
   notes: List<Reading> = [],
-  suspects: List<Fault> = faults.all(),
+  suspects: List<Fault> = faults.Level.basic.suspects(),
 }
 
 fn Onlooker.new(fault: Fault) -> Onlooker {
@@ -124,7 +125,7 @@ fn expect_notebook(tab: BrowserTab, notes: [Reading]) {
 
 test "with any fault, the bench, the notebook and the suspects follow just what was clicked" {
   set_time_limit(120s)
-  fault = each(faults.all())
+  fault = each(faults.Level.basic.suspects())
   tab = open_trailer_with(fault)
   var onlooker = Onlooker(fault)
   for click in clicks_for(fault, 16) {
@@ -173,7 +174,7 @@ fn click_in_both(one: BrowserTab, other: BrowserTab, targets: [Str]) {
 
 test "two faults that have given the same readings show the same page, hints and choices" {
   set_time_limit(120s)
-  fault = each(faults.all())
+  fault = each(faults.Level.basic.suspects())
   var onlooker = Onlooker(fault)
   at = onlooker.suspects.find(fault) else panic("the fault was crossed off")
   twin = onlooker.suspects[(at + 1) % onlooker.suspects.size]

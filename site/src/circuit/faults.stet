@@ -25,16 +25,67 @@ pub table Ground | part: Part {
   negative_cable | :negative_cable
 }
 
-pub type Fault = broken(Part) | shorted(Run) | corroded(Ground)
+// A part on the current's way out, which can corrode. Bulbs and the fuse don't.
+pub table Feed    | part: Part {
+  positive_cable  | :positive_cable
+  feed_wire       | :feed_wire
+  right_switch    | :right_switch
+  tail_switch     | :tail_switch
+  left_switch     | :left_switch
+  green_pin       | :green_pin
+  brown_pin       | :brown_pin
+  yellow_pin      | :yellow_pin
+  green_front     | :green_front
+  brown_front     | :brown_front
+  yellow_front    | :yellow_front
+  green_rear      | :green_rear
+  brown_right     | :brown_right
+  brown_left      | :brown_left
+  yellow_rear     | :yellow_rear
+  right_turn_pin  | :right_turn_pin
+  right_tail_pin  | :right_tail_pin
+  left_tail_pin   | :left_tail_pin
+  left_turn_pin   | :left_turn_pin
+  right_turn_lead | :right_turn_lead
+  right_tail_lead | :right_tail_lead
+  left_tail_lead  | :left_tail_lead
+  left_turn_lead  | :left_turn_lead
+}
 
-pub table Kind | label: Str {
-  broken       | "Break"
-  shorted      | "Short"
-  corroded     | "Corroded ground"
+// Two wires that lie side by side, and can chafe through to each other between these points.
+pub table Pair   | label: Str                       | from: Point         | to: Point {
+  green_brown    | "Green and brown harness wires"  | :junction_right     | :junction_tail
+  green_yellow   | "Green and yellow harness wires" | :junction_right     | :junction_left
+  brown_yellow   | "Brown and yellow harness wires" | :junction_tail      | :junction_left
+  right_pigtails | "Right pigtails"                 | :right_turn_contact | :right_tail_contact
+  left_pigtails  | "Left pigtails"                  | :left_tail_contact  | :left_turn_contact
+}
+
+pub type Fault =
+  | broken(Part)
+  | shorted(Run)
+  | corroded(Ground)
+  | corroded_feed(Feed)
+  | touching(Pair)
+
+pub table Kind  | label: Str {
+  broken        | "Break"
+  shorted       | "Short"
+  corroded      | "Corroded ground"
+  corroded_feed | "Corroded feed"
+  touching      | "Wires touching"
+}
+
+// Which of the two courses a trailer belongs to.
+pub table Level | label: Str {
+  basic         | "Basic"
+  advanced      | "Advanced"
 }
 
 pub const short_ohms = 0.1
-pub const corrosion_ohms = 4.0
+pub const touch_ohms = 0.1
+pub const ground_corrosion_ohms = 4.0
+pub const feed_corrosion_ohms = 8.0
 
 pub fn all() -> List<Fault> {
   claim every fault: Fault { result.has(fault) }
@@ -42,15 +93,30 @@ pub fn all() -> List<Fault> {
   Part.all.map(part => Fault.broken(part))
     + Run.all.map(run => Fault.shorted(run))
     + Ground.all.map(ground => Fault.corroded(ground))
+    + Feed.all.map(feed => Fault.corroded_feed(feed))
+    + Pair.all.map(pair => Fault.touching(pair))
 }
 
 pub fn of_kind(kind: Kind) -> List<Fault> { all().filter(fault => fault.kind() == kind) }
+
+pub fn Level.teaches(self, kind: Kind) -> Bool {
+  self == :advanced or kind is :broken | :shorted | :corroded
+}
+
+// The faults that one of this course's trailers may have.
+pub fn Level.suspects(self) -> List<Fault> {
+  claim every fault: Fault { result.has(fault) == @teaches(fault.kind()) }
+
+  all().filter(fault => @teaches(fault.kind()))
+}
 
 pub fn Fault.kind(self) -> Kind {
   match self {
     :broken(_) => :broken
     :shorted(_) => :shorted
     :corroded(_) => :corroded
+    :corroded_feed(_) => :corroded_feed
+    :touching(_) => :touching
   }
 }
 
@@ -59,5 +125,7 @@ pub fn Fault.label(self) -> Text {
     :broken(part) => "Broken {part.label}"
     :shorted(run) => "Shorted {run.label}"
     :corroded(ground) => "Corroded {ground.part.label}"
+    :corroded_feed(feed) => "Corroded {feed.part.label}"
+    :touching(pair) => "{pair.label} touching"
   }
 }

@@ -3,7 +3,7 @@
 //
 // The real one solves equations for the points' voltages. This one solves none. It keeps the
 // resistance between every two points up to date while it solders in one piece after another.
-import ./faults { Fault, Ground, Run }
+import ./faults { Fault, Ground, Pair, Run }
 import ./readings { Glow, Method, Outcome }
 import ./setup { Setup }
 import ./wiring { Part, Point }
@@ -94,6 +94,14 @@ table chafed_point(run: Run) -> Point {
   :left_yellow_pigtail => :left_turn_contact
 }
 
+table touching_points(pair: Pair) -> (Point, Point) {
+  :green_brown    => (:junction_right, :junction_tail)
+  :green_yellow   => (:junction_right, :junction_left)
+  :brown_yellow   => (:junction_tail, :junction_left)
+  :right_pigtails => (:right_tail_contact, :right_turn_contact)
+  :left_pigtails  => (:left_tail_contact, :left_turn_contact)
+}
+
 data Piece { part: Part, from: Point, to: Point, ohms: F64 }
 
 // The parts that can carry current.
@@ -102,7 +110,12 @@ fn pieces_of(fault: Fault?, setup: Setup) -> List<Piece> {
   for strand in strands {
     var from = strand.start
     for (part, milliohms, to) in strand.parts {
-      rust = if fault is some(:corroded(ground)) and ground.name == part.name { 4.0 } else { 0.0 }
+      rust = match fault {
+        some(:corroded(ground)) if ground.name == part.name => 4.0
+        some(:corroded_feed(feed)) if feed.name == part.name => 8.0
+        else => 0.0
+      }
+
       if fault != :broken(part) and not is_parted(part, setup) {
         pieces.push(Piece { part, from, to, ohms: F64(milliohms) / 1000.0 + rust })
       }
@@ -170,6 +183,10 @@ pub fn Model.new(fault: Fault?, setup: Setup) -> Model {
   if not setup.is_fuse_blown { load.solder(:fuse_in, :fuse_out, 0.01) }
   for piece in pieces { load.solder(piece.from, piece.to, piece.ohms) }
   if fault is some(:shorted(run)) { load.solder(chafed_point(run), :frame, 0.1) }
+  if fault is some(:touching(pair)) {
+    (one, other) = touching_points(pair)
+    load.solder(one, other, 0.1)
+  }
 
   var whole = copy load
   whole.solder(:battery_plus, :battery_minus, 0.01)

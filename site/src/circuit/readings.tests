@@ -1,4 +1,4 @@
-import ./faults
+import ./faults { Level }
 import ./model { Model }
 import ./setup { all_off, all_on, every_setup }
 
@@ -18,8 +18,8 @@ test "the lamps show the classic symptoms" {
   expect look(:shorted(:brown_harness), all_on) == :fuse_blew
 }
 
-test "every fault leaves some lamp dim or dead" {
-  for fault in faults.all() {
+test "every Basic fault leaves some lamp dim or dead" {
+  for fault in Level.basic.suspects() {
     expect Bulb.all.any(bulb => look(fault, all_on).glow(bulb) != :bright)
   }
 }

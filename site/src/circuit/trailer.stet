@@ -40,6 +40,7 @@ fn links_of(fault: Fault, setup: Setup) -> List<Link> {
   var links: List<Link> = [link(:battery_plus, :battery_minus, battery_ohms)]
   if not setup.is_fuse_blown { links.push(link(:fuse_in, :fuse_out, fuse_ohms)) }
   if fault is :shorted(run) { links.push(link(run.point, :frame, faults.short_ohms)) }
+  if fault is :touching(pair) { links.push(link(pair.from, pair.to, faults.touch_ohms)) }
   for part in Part.all {
     if resistance(part, fault, setup) is some(ohms) { links.push(link(part.from, part.to, ohms)) }
   }
@@ -54,7 +55,8 @@ fn resistance(part: Part, fault: Fault, setup: Setup) -> F64? {
   if setup.opens(part) { return none }
   match fault {
     :broken(broken) if broken == part => none
-    :corroded(ground) if ground.part == part => part.ohms + faults.corrosion_ohms
+    :corroded(ground) if ground.part == part => part.ohms + faults.ground_corrosion_ohms
+    :corroded_feed(feed) if feed.part == part => part.ohms + faults.feed_corrosion_ohms
     else => part.ohms
   }
 }

@@ -38,6 +38,21 @@ test "corrosion drops voltage only while current flows through it" {
   expect is_near(idle.ohms_between(:left_lug, :frame), 4.005)
 }
 
+test "a corroded feed passes the whole battery until there's a load on it" {
+  fault = Fault.corroded_feed(:yellow_rear)
+  loaded = Trailer(fault, left_turn_alone)
+  expect is_near(loaded.volts_between(:junction_left, :left_turn_harness), 12.6 * 8.03 / 14.165)
+  unloaded = Trailer(fault, left_turn_alone.toggling(:left_lamp))
+  expect is_near(unloaded.volts_between(:left_turn_harness, :battery_minus), 12.6)
+}
+
+test "touching wires feed each other" {
+  lit = Trailer(:touching(:left_pigtails), left_turn_alone)
+  expect is_near(lit.amps_through(:left_tail_bulb) * 24.1, lit.amps_through(:left_turn_bulb) * 6.0)
+  idle = Trailer(:touching(:left_pigtails), all_off.toggling(:left_lamp))
+  expect is_near(idle.ohms_between(:left_tail_contact, :left_turn_contact), 0.1 * 30.0 / 30.1)
+}
+
 test "a lamp with no ground feeds back through both tail bulbs" {
   trailer = Trailer(:broken(:left_bolt), left_turn_on)
   amps = 12.6 / (loop_ohms + 2.0 * 24.05)

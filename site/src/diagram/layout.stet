@@ -1,6 +1,6 @@
 // Where everything is on the diagram. The trailer is seen from above with its hitch to the left,
 // which puts its right side at the top.
-import ../circuit/faults { Fault }
+import ../circuit/faults { Fault, Pair }
 import ../circuit/wiring { Part, Point }
 
 pub const width = 1200.0
@@ -108,8 +108,19 @@ pub fn place_of(fault: Fault) -> Spot {
   match fault {
     :broken(part) => middle_of(part)
     :corroded(ground) => middle_of(ground.part)
+    :corroded_feed(feed) => middle_of(feed.part)
     :shorted(run) => spot(spot_of(run.point).x - 45.0, spot_of(run.point).y)
+    :touching(pair) => meeting_place(pair)
   }
+}
+
+// Touching wires are marked off to one side, which leaves their test points clear.
+table meeting_place(pair: Pair) -> Spot {
+  :green_brown    => spot(668, 262)
+  :green_yellow   => spot(566, 260)
+  :brown_yellow   => spot(668, 318)
+  :right_pigtails => spot(910, 145)
+  :left_pigtails  => spot(910, 495)
 }
 
 // The value of a polyline's `points`.

@@ -45,9 +45,11 @@ pub view Targets(method: Method) {
   }
 }
 
-// A cut wire, a spark and a ground.
+// A cut wire, a spark, a ground, a resistor and two wires that meet.
 table symbol_of(fault: Fault) -> Str {
-  :broken(_)   => "M-11 0 h7 M-2 -6 l-4 12 M6 -6 l-4 12 M4 0 h7"
-  :shorted(_)  => "M3 -10 l-8 11 h10 l-8 10"
-  :corroded(_) => "M0 -10 v8 M-9 -2 h18 M-5 3 h10 M-1.5 8 h3"
+  :broken(_)        => "M-11 0 h7 M-2 -6 l-4 12 M6 -6 l-4 12 M4 0 h7"
+  :shorted(_)       => "M3 -10 l-8 11 h10 l-8 10"
+  :corroded(_)      => "M0 -10 v8 M-9 -2 h18 M-5 3 h10 M-1.5 8 h3"
+  :corroded_feed(_) => "M-12 0 h3 l2 -6 l4.5 12 l5 -12 l4.5 12 l2 -6 h3"
+  :touching(_)      => "M-10 -7 h3 l7 7 l7 -7 h3 M-10 7 h3 l7 -7 l7 7 h3"
 }

@@ -88,7 +88,9 @@ fn methods_for(suspect: Fault) -> List<Method> {
   part = match suspect {
     :broken(part) => part
     :corroded(ground) => ground.part
+    :corroded_feed(feed) => feed.part
     :shorted(run) => return [:meter(:ohms, run.point, :frame)]
+    :touching(pair) => return [:meter(:ohms, pair.from, pair.to)]
   }
 
   [

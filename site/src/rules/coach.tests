@@ -19,7 +19,7 @@ test "there's no hint once one suspect is left" {
 }
 
 test "following the hints finds every fault within three checks" {
-  for fault in faults.all() {
+  for fault in faults.Level.basic.suspects() {
     notebook = hunt.coached(fault)
     expect notebook.suspects == [fault]
     expect notebook.entries.size <= 1 + 3
@@ -28,7 +28,7 @@ test "following the hints finds every fault within three checks" {
 
 // The complaint is always the first reading, so any list of suspects is part of one of these.
 fn groups_by_complaint() -> Set<List<Fault>> {
-  Set.of(faults.all().map(fault => Hunt(fault).notebook.suspects))
+  Set.of(faults.Level.basic.suspects().map(fault => Hunt(fault).notebook.suspects))
 }
 
 test "every list of two or more suspects has a hint, whose branches foretell what's left" {

@@ -1,7 +1,7 @@
 // The trainee's way through the trailers, which is all that the page saves.
 import json { Json }
 import random
-import ../circuit/faults { Fault }
+import ../circuit/faults { Fault, Level }
 import ../circuit/readings { Check }
 import ./hunt { Ending, Hunt, Move }
 import ./notebook { Notebook }
@@ -130,7 +130,7 @@ fn score_of(ended: Hunt) -> Score? {
 
 // Everyone gets the same order, so a class can compare notes. Each round has every fault once.
 fn fault_of(trailer_number: Int) -> Fault {
-  var order = faults.all()
+  var order = Level.basic.suspects()
   (round, position) = ((trailer_number - 1) / order.size, (trailer_number - 1) % order.size)
   var generator = random.new(round)
   generator.shuffle(edit order)

@@ -4,7 +4,8 @@ import ../fingerprints { fingerprint }
 
 test "each round of 50 trailers has every fault" {
   first = each(1, 51, 101)
-  expect Set.of(List.filled_by(50, i => fault_of(first + i))).size == faults.all().size
+  expect Set.of(List.filled_by(50, i => fault_of(first + i))).size
+    == faults.Level.basic.suspects().size
 }
 
 // A saved hunt doesn't record its fault. If a new part or another shuffle changed this order, a

@@ -55,7 +55,7 @@ pub fn Hunt.new(fault: Fault) -> Hunt {
 
   // The bench has no power until it's arranged.
   unpowered = Setup { ..all_on, is_fuse_blown: true }
-  var hunt = Hunt { fault, verdict: none, setup: unpowered, notebook: Notebook() }
+  var hunt = Hunt { fault, verdict: none, setup: unpowered, notebook: Notebook(:basic) }
   hunt.write_down(hunt.observe(all_on, :look))
   hunt.arrange(all_on)
   hunt

@@ -1,6 +1,6 @@
 // All that the trainee knows: the readings so far, and the suspects that they leave. The hidden
 // fault isn't in here, so nothing that's worked out from a notebook can give it away.
-import ../circuit/faults { Fault }
+import ../circuit/faults { Fault, Level }
 import ../circuit/readings { Check, Outcome, Reading, fits }
 
 // A reading, with the suspects that it crossed off and those that were left after it.
@@ -9,32 +9,37 @@ pub data Entry { reading: Reading, crossed_off: List<Fault>, left: List<Fault> }
 // Where a fault stands after one entry.
 pub type Fate = suspect | just_crossed_off | crossed_off_earlier
 
-pub type Notebook { pub readonly entries: List<Entry>, pub readonly suspects: List<Fault> }
-  // A fault is a suspect exactly as long as it fits every reading.
+pub type Notebook {
+  pub readonly level: Level,
+  pub readonly entries: List<Entry>,
+  pub readonly suspects: List<Fault>,
+}
+  // Each of the course's faults is a suspect exactly as long as it fits every reading.
   claim every fault: Fault {
-    @suspects.has(fault) == every entry in @entries { fits(fault, entry.reading) }
+    @suspects.has(fault)
+      == (@level.teaches(fault.kind()) and every entry in @entries { fits(fault, entry.reading) })
   }
   // The same was true after each reading.
   claim every step in 0..@entries.size {
     every fault: Fault {
-      @entries[step].left.has(fault) == fits_first(step + 1, @entries, fault)
+      @entries[step].left.has(fault) == survives(step + 1, @level, @entries, fault)
     }
   }
   // Each fault is crossed off by the first reading that it contradicts, and by no other.
   claim every step in 0..@entries.size {
     every fault: Fault {
       @entries[step].crossed_off.has(fault)
-        == (fits_first(step, @entries, fault) and not fits(fault, @entries[step].reading))
+        == (survives(step, @level, @entries, fault) and not fits(fault, @entries[step].reading))
     }
   }
   // Each list keeps the order of the one before it, so no order can hint at the fault.
-  claim @suspects == left_after(@entries.size, @entries)
+  claim @suspects == left_after(@entries.size, @level, @entries)
   claim every step in 0..@entries.size {
-    is_sifted_from(left_after(step, @entries), @entries[step])
+    is_sifted_from(left_after(step, @level, @entries), @entries[step])
   }
 
-spec fn left_after(count: Int, entries: [Entry]) -> [Fault] {
-  if count == 0 { faults.all() } else { entries[count - 1].left }
+spec fn left_after(count: Int, level: Level, entries: [Entry]) -> [Fault] {
+  if count == 0 { level.suspects() } else { entries[count - 1].left }
 }
 
 spec fn is_sifted_from(suspects: [Fault], entry: Entry) -> Bool {
@@ -42,8 +47,9 @@ spec fn is_sifted_from(suspects: [Fault], entry: Entry) -> Bool {
     and entry.crossed_off == suspects.filter(fault => not fits(fault, entry.reading))
 }
 
-spec fn fits_first(count: Int, entries: [Entry], fault: Fault) -> Bool {
-  every step in 0..count { fits(fault, entries[step].reading) }
+// Whether the fault is one of the course's, and fits the first `count` readings.
+spec fn survives(count: Int, level: Level, entries: [Entry], fault: Fault) -> Bool {
+  level.teaches(fault.kind()) and every step in 0..count { fits(fault, entries[step].reading) }
 }
 
 pub spec fn Notebook.has_check(self, check: Check) -> Bool {
@@ -52,7 +58,8 @@ pub spec fn Notebook.has_check(self, check: Check) -> Bool {
 
 // Whether all of an earlier notebook's entries are still there, unchanged and in their places.
 pub spec fn Notebook.goes_on_from(self, earlier: Notebook) -> Bool {
-  @entries.size >= earlier.entries.size
+  @level == earlier.level
+    and @entries.size >= earlier.entries.size
     and every step in 0..earlier.entries.size { identical(@entries[step], earlier.entries[step]) }
 }
 
@@ -71,11 +78,12 @@ pub spec fn Notebook.keeps_all_that_fit(self, reading: Reading, earlier: Noteboo
 }
 
 pub spec fn Notebook.has_readings_of(self, other: Notebook) -> Bool {
-  @entries.size == other.entries.size
+  @level == other.level
+    and @entries.size == other.entries.size
     and every step in 0..@entries.size { @entries[step].reading == other.entries[step].reading }
 }
 
-// The readings decide all the rest of a notebook, down to the order of its lists.
+// The course and the readings decide all the rest of a notebook, down to the order of its lists.
 pub proof fn readings_settle_all(one: Notebook, other: Notebook) {
   require one.has_readings_of(other)
   claim identical(one, other)
@@ -90,10 +98,12 @@ proof fn first_entries_match(one: Notebook, other: Notebook, count: Int) {
   if count > 0 { first_entries_match(one, other, count - 1) }
 }
 
-pub fn Notebook.new() -> Notebook { Notebook { entries: [], suspects: faults.all() } }
+pub fn Notebook.new(level: Level) -> Notebook {
+  Notebook { level, entries: [], suspects: level.suspects() }
+}
 
 pub fn Notebook.add(edit self, reading: Reading) {
-  claim @entries.size == old @entries.size + 1
+  claim @level == old @level and @entries.size == old @entries.size + 1
   claim every step in 0..old @entries.size { identical(@entries[step], (old @entries)[step]) }
   claim identical(@entries[@entries.size - 1].reading, reading)
 
@@ -121,11 +131,11 @@ pub fn Notebook.checks(self) -> [Entry] { @entries[1..] }
 pub fn Notebook.crossed_off_at(self, fault: Fault) -> Size? {
   claim if result is some(step) {
     step < @entries.size
-      and fits_first(step, @entries, fault)
+      and survives(step, @level, @entries, fault)
       and not fits(fault, @entries[step].reading)
   }
 
-  claim (result is none) == @suspects.has(fault)
+  claim (result is none) == (@suspects.has(fault) or not @level.teaches(fault.kind()))
 
   @entries.find_where(entry => entry.crossed_off.has(fault))
 }
@@ -143,7 +153,7 @@ pub proof fn replay_is_true(notebook: Notebook, step: Int, fault: Fault) {
   require 0 <= step < notebook.entries.size
 
   spec entry = notebook.entries[step]
-  spec was_suspect = fits_first(step, notebook.entries, fault)
+  spec was_suspect = survives(step, notebook.level, notebook.entries, fault)
   claim (entry.fate_of(fault) == :suspect) == (was_suspect and fits(fault, entry.reading))
   claim (entry.fate_of(fault) == :crossed_off_earlier) == not was_suspect
   claim entry.has_narrowed() == any gone: Fault { entry.fate_of(gone) == :just_crossed_off }
