@@ -6,6 +6,7 @@ import ./panels/suspect_board { SuspectBoard }
 import ./panels/timeline { Timeline }
 import ./panels/verdict_card { VerdictCard }
 import ./rules/hunt { Ending }
+import ./rules/jobs { Job }
 import ./state/game
 
 const time_on_each_step = 2s
@@ -18,7 +19,12 @@ table Whose | label: Str {
 pub view DebriefScreen(ending: Ending) {
   var whose = Whose.trainee
   var step = 0
-  live coached = hunt.coached(ending.fault)
+  live coached = hunt.coached(Job {
+    level: game.current.notebook.level,
+    fault: ending.fault,
+    arrival: game.current.notebook.complaint().check.setup,
+  })
+
   live notebook = if @whose == :coach { @coached } else { game.current.notebook }
 
   action play_through(chosen: Whose) {

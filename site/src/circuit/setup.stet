@@ -10,6 +10,8 @@ pub data Setup {
 pub const all_on = Setup { switches_on: [true; 3] }
 pub const all_off = Setup { switches_on: [false; 3] }
 
+pub fn only_on(switch: Switch) -> Setup { all_off.flipping(switch) }
+
 pub fn Setup.is_on(self, switch: Switch) -> Bool { @switches_on[Int(switch)] }
 
 pub fn Setup.is_plugged(self, connector: Connector) -> Bool { @connectors_plugged[Int(connector)] }

@@ -10,7 +10,7 @@ import ./entry_line { EntryLine }
 pub view WorkPanel(notebook: Notebook) {
   <hgroup>
     <p class="eyebrow">"Trailer {game.trailer_number} · The complaint"</p>
-    <h2 tabindex="-1" autofocus>{wording.reading_text(notebook.entries[0].reading)}</h2>
+    <h2 tabindex="-1" autofocus>{wording.reading_text(notebook.complaint())}</h2>
     <p>
       "That's with every switch on. One break, short or corroded ground is to blame. "
       "Find it in as few checks as you can."

@@ -3,9 +3,10 @@ import ../circuit/setup { every_setup }
 import ../fingerprints { fingerprint }
 import ../wording
 import ./hunt { Hunt }
+import ./jobs
 
 test "the first hint for a dead turn lamp is halfway along its wire" {
-  suspects = Hunt(:broken(:left_switch)).notebook.suspects
+  suspects = Hunt(jobs.basic(:broken(:left_switch))).notebook.suspects
   hint = best_hint(suspects, all_on) else panic("there's no hint")
   expect hint.check
     == Check { setup: all_on, method: :meter(:volts, :junction_left, :battery_minus) }
@@ -20,7 +21,7 @@ test "there's no hint once one suspect is left" {
 
 test "following the hints finds every fault within three checks" {
   for fault in faults.Level.basic.suspects() {
-    notebook = hunt.coached(fault)
+    notebook = hunt.coached(jobs.basic(fault))
     expect notebook.suspects == [fault]
     expect notebook.entries.size <= 1 + 3
   }
@@ -28,7 +29,7 @@ test "following the hints finds every fault within three checks" {
 
 // The complaint is always the first reading, so any list of suspects is part of one of these.
 fn groups_by_complaint() -> Set<List<Fault>> {
-  Set.of(faults.Level.basic.suspects().map(fault => Hunt(fault).notebook.suspects))
+  Set.of(faults.Level.basic.suspects().map(fault => Hunt(jobs.basic(fault)).notebook.suspects))
 }
 
 test "every list of two or more suspects has a hint, whose branches foretell what's left" {

@@ -1,38 +1,35 @@
-// The trainee's way through the trailers, which is all that the page saves.
+// The trainee's way through one course's trailers, which is all that the page saves of it.
 import json { Json }
-import random
-import ../circuit/faults { Fault, Level }
+import ../circuit/faults { Level }
 import ../circuit/readings { Check }
 import ./hunt { Ending, Hunt, Move }
+import ./jobs { Job }
 import ./notebook { Notebook }
-
-// The first trailers show one fault of each kind, and then a ground that's lost altogether.
-const openers: List<Fault> = [
-  :broken(:yellow_rear), :corroded(:left_bolt), :shorted(:right_brown_pigtail), :broken(:strap),
-]
 
 // What's kept of a hunt once it's over.
 pub data Score { ending: Ending, checks: Int, useful_checks: Int }
 
 // The current hunt is kept as its moves and played again on loading, so saved text can't put a
 // reading in the notebook that the circuit didn't give.
-pub data Course { finished: List<Score> = [], moves: List<Move> = [] }
+pub data Course { level: Level = :basic, finished: List<Score> = [], moves: List<Move> = [] }
 pub Course is Json
 
 pub fn Course.trailer_number(self) -> Int { @finished.size + 1 }
 
+fn Course.job(self) -> Job { jobs.numbered(@level, @trailer_number()) }
+
 pub fn Course.current_hunt(self) -> Hunt {
   claim if leave_fuse_blown(@moves) { not result.has_fuse_to_lose() }
   claim comes_from(@moves, result.notebook)
-  claim result.hides(fault_of(@trailer_number()))
+  claim result.hides(@job().fault)
 
   // The page gets each hunt from here, so this is what carries Hunt.play's claims over to it.
   claim identical(some(result), @hunt_after(@moves.size))
 
-  var current = Hunt(fault_of(@trailer_number()))
+  var current = Hunt(@job())
   for count, move in @moves {
     invariant if leave_fuse_blown(@moves[..count]) { not current.has_fuse_to_lose() }
-    invariant current.hides(fault_of(@trailer_number()))
+    invariant current.hides(@job().fault)
     invariant identical(some(current), @hunt_after(count))
 
     current.play(move)
@@ -43,13 +40,13 @@ pub fn Course.current_hunt(self) -> Hunt {
 
 // Each move is played once, on the hunt that the one before it left.
 spec fn Course.hunt_after(self, count: Int) -> Hunt? {
-  if count <= 0 { return begun(@trailer_number()) }
+  if count <= 0 { return begun(self) }
   played(try @hunt_after(count - 1), try @moves.get(count - 1))
 }
 
 // These two are only for that spec. Their results are optional, since a proof has to allow for a
 // solver that doesn't return.
-fn begun(trailer_number: Int) -> Hunt? { Hunt(fault_of(trailer_number)) }
+fn begun(course: Course) -> Hunt? { Hunt(course.job()) }
 
 fn played(take current: Hunt, move: Move) -> Hunt? {
   current.play(move)
@@ -74,7 +71,7 @@ spec fn move_for(check: Check) -> Move {
 // Only the circuit can blow a fuse, so a move that says a good one is blown is dropped. That's done
 // here, and not in Hunt.play, so that a saved hunt always replays as it went.
 pub fn Course.play(edit self, move: Move) {
-  claim @finished == old @finished
+  claim @level == old @level and @finished == old @finished
   claim if (old self).current_hunt() returns current {
     is_dropped = move.says_fuse_is_blown() and current.has_fuse_to_lose()
     @moves == if is_dropped { old @moves } else { old @moves + [move] }
@@ -102,6 +99,7 @@ pub fn Course.scores(self) -> List<Score> {
 
 // This does nothing until the current hunt is over.
 pub fn Course.move_on(edit self) {
+  claim @level == old @level
   claim if (old self).current_hunt().ending() is none { identical(self, old self) }
   claim if (old self).current_hunt().ending() is not none {
     adds_score((old self).current_hunt(), old @finished, @finished) and @moves.is_empty()
@@ -126,17 +124,4 @@ fn score_of(ended: Hunt) -> Score? {
   checks = ended.notebook.checks()
   useful_checks = checks.count(entry => entry.has_narrowed())
   Score { ending: try ended.ending(), checks: checks.size, useful_checks }
-}
-
-// Everyone gets the same order, so a class can compare notes. Each round has every fault once.
-fn fault_of(trailer_number: Int) -> Fault {
-  var order = Level.basic.suspects()
-  (round, position) = ((trailer_number - 1) / order.size, (trailer_number - 1) % order.size)
-  var generator = random.new(round)
-  generator.shuffle(edit order)
-  if round == 0 {
-    order = openers + order.filter(fault => not openers.has(fault))
-  }
-
-  order[position]
 }

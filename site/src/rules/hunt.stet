@@ -2,10 +2,11 @@
 // through readings until the hunt is over.
 import ../circuit/faults { Fault }
 import ../circuit/readings { Check, Method, Mode, Outcome, Reading, agree, fits, outcome_of }
-import ../circuit/setup { Setup, all_on }
+import ../circuit/setup { Setup }
 import ../circuit/trailer { Trailer }
 import ../circuit/wiring { Point }
 import ./coach { Hint }
+import ./jobs { Job }
 import ./notebook { Notebook }
 import ./steps { Step }
 
@@ -46,18 +47,24 @@ pub type Hunt {
     @fault == old @fault and @notebook.goes_on_from(old @notebook)
   }
 
-// A trailer arrives with everything switched on, so the first entry is the customer's complaint.
-pub fn Hunt.new(fault: Fault) -> Hunt {
-  claim result.fault == fault and result.verdict is none
-  claim result.notebook.entries.size == 1
-  claim result.notebook.entries[0].reading.check == Check { setup: all_on, method: :look }
-  claim result.setup == settled(all_on, fault)
+// The first entry is the customer's complaint, which is a look at the trailer as it arrives.
+pub fn Hunt.new(job: Job) -> Hunt {
+  claim result.fault == job.fault and result.verdict is none
+  claim result.notebook.level == job.level and result.notebook.entries.size == 1
+  claim result.notebook.entries[0].reading.check == Check { setup: job.arrival, method: :look }
+  claim result.setup == settled(job.arrival, job.fault)
 
   // The bench has no power until it's arranged.
-  unpowered = Setup { ..all_on, is_fuse_blown: true }
-  var hunt = Hunt { fault, verdict: none, setup: unpowered, notebook: Notebook(:basic) }
-  hunt.write_down(hunt.observe(all_on, :look))
-  hunt.arrange(all_on)
+  unpowered = Setup { ..job.arrival, is_fuse_blown: true }
+  var hunt = Hunt {
+    fault: job.fault,
+    verdict: none,
+    setup: unpowered,
+    notebook: Notebook(job.level),
+  }
+
+  hunt.write_down(hunt.observe(job.arrival, :look))
+  hunt.arrange(job.arrival)
   hunt
 }
 
@@ -165,7 +172,8 @@ pub proof fn hints_ignore_the_fault(one: Hunt, other: Hunt, showing: Hint) {
   claim identical(one.steps_for(showing), other.steps_for(showing))
 }
 
-// Two hunts that are under way, with the same readings and the same bench. Their faults may differ.
+// Two hunts that are under way in one course, with the same readings and the same bench. Their
+// faults may differ.
 spec fn are_twins(one: Hunt, other: Hunt) -> Bool {
   one.verdict is none
     and other.verdict is none
@@ -209,8 +217,8 @@ fn Hunt.after(self, move: Move) -> Hunt {
 }
 
 // The notebook of someone who follows every hint.
-pub fn coached(fault: Fault) -> Notebook {
-  var hunt = Hunt(fault)
+pub fn coached(job: Job) -> Notebook {
+  var hunt = Hunt(job)
   while hunt.hint() is some(hint) {
     hunt.play(:arrange(hint.check.setup))
     if hint.check.method is :meter(mode, red, black) { hunt.play(:measure(mode, red, black)) }

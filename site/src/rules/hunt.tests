@@ -1,11 +1,11 @@
-import ../circuit/setup { all_off }
+import ../circuit/setup { all_off, all_on }
 
 fn volts_at(point: Point) -> Move { :measure(:volts, point, :battery_minus) }
 
 fn counts(hunt: Hunt) -> List<Int> { hunt.notebook.entries.map(entry => Int(entry.left.size)) }
 
 test "halving the yellow wire finds its break" {
-  var hunt = Hunt(:broken(:yellow_rear))
+  var hunt = Hunt(jobs.basic(:broken(:yellow_rear)))
   for point in [Point.junction_left, :plug_left, :left_turn_pigtail, :left_turn_harness] {
     hunt.play(volts_at(point))
   }
@@ -19,13 +19,13 @@ test "halving the yellow wire finds its break" {
 }
 
 test "a right answer is only lucky while other suspects fit" {
-  var hunt = Hunt(:broken(:yellow_rear))
+  var hunt = Hunt(jobs.basic(:broken(:yellow_rear)))
   hunt.play(:accuse(:broken(:yellow_rear)))
   expect hunt.ending()?.verdict == :lucky
 }
 
 test "there's one answer to a hunt" {
-  var hunt = Hunt(:broken(:yellow_rear))
+  var hunt = Hunt(jobs.basic(:broken(:yellow_rear)))
   hunt.play(:accuse(:broken(:strap)))
   hunt.play(:accuse(:broken(:yellow_rear)))
   hunt.play(volts_at(:junction_left))
@@ -34,23 +34,23 @@ test "there's one answer to a hunt" {
 }
 
 test "a repeated measurement is written down once" {
-  var hunt = Hunt(:broken(:yellow_rear))
+  var hunt = Hunt(jobs.basic(:broken(:yellow_rear)))
   for _ in 0..2 { hunt.play(volts_at(:junction_left)) }
   expect counts(hunt) == [7, 4]
 }
 
 test "a look at the lamps is written down only when it tells something" {
-  var hunt = Hunt(:broken(:strap))
+  var hunt = Hunt(jobs.basic(:broken(:strap)))
   hunt.play(:arrange(all_off))
   expect counts(hunt) == [6]
 
-  var shorted = Hunt(:shorted(:brown_harness))
+  var shorted = Hunt(jobs.basic(:shorted(:brown_harness)))
   shorted.play(:arrange(all_off.flipping(:left_turn)))
   expect counts(shorted) == [7, 5]
 }
 
 test "a new fuse blows too, until the short is unplugged" {
-  var hunt = Hunt(:shorted(:left_brown_pigtail))
+  var hunt = Hunt(jobs.basic(:shorted(:left_brown_pigtail)))
   expect hunt.setup.is_fuse_blown and hunt.lamps() == :lamps([:dark, :dark, :dark, :dark])
   hunt.play(:arrange(all_on))
   expect hunt.setup.is_fuse_blown
@@ -60,10 +60,10 @@ test "a new fuse blows too, until the short is unplugged" {
 }
 
 test "whatever is done, the lamps show nothing that the notebook has missed" (
-  fault: Fault,
+  job: Job,
   moves: List<Move>,
 ) {
-  var hunt = Hunt(fault)
+  var hunt = Hunt(job)
   for move in moves {
     hunt.play(move)
     seen = Reading { check: Check { setup: hunt.setup, method: :look }, outcome: hunt.lamps() }

@@ -124,7 +124,10 @@ pub fn Notebook.recall(self, check: Check) -> Outcome? {
   entry.reading.outcome
 }
 
-// The entries after the first, which is the complaint that the trailer came in with.
+// The reading that the trailer came in with.
+pub fn Notebook.complaint(self) -> Reading { @entries[0].reading }
+
+// The entries after the complaint.
 pub fn Notebook.checks(self) -> [Entry] { @entries[1..] }
 
 // The position of the entry that crossed a fault off.

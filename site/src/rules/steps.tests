@@ -4,6 +4,7 @@ import ../circuit/setup { every_setup }
 import ../circuit/trailer { Trailer }
 import ./coach
 import ./hunt { Hunt }
+import ./jobs
 
 test "with any fault, the steps from one safe setup to another get there and spare the fuse" {
   expect Set.of(every_setup()).size == 128
@@ -59,7 +60,7 @@ test "from any setup, with any fault, each hint's steps give a listed outcome an
   set_time_limit(120s)
   fault = each(faults.Level.basic.suspects())
   for start in every_setup() {
-    var current = Hunt(fault)
+    var current = Hunt(jobs.basic(fault))
     if start.is_fuse_blown and not current.setup.is_fuse_blown { continue }
     current.play(:arrange(start))
     follow_hints(edit current)
@@ -68,7 +69,7 @@ test "from any setup, with any fault, each hint's steps give a listed outcome an
 
 test "step by step too, the hints find every fault within three checks" {
   for fault in faults.Level.basic.suspects() {
-    var current = Hunt(fault)
+    var current = Hunt(jobs.basic(fault))
     follow_hints(edit current)
     expect current.notebook.checks().size <= 3
   }
