@@ -4,6 +4,7 @@ import ../circuit/faults { Fault }
 import ../circuit/readings { Check, Method, Outcome, agree, outcome_of }
 import ../circuit/setup { Setup, all_off, all_on }
 import ../circuit/wiring { Connector, Switch }
+import ./steps
 
 // `most_left` is how many suspects the check leaves at worst. `total_left` adds up what it would
 // leave for each suspect, which breaks ties in favor of the best average.
@@ -66,6 +67,12 @@ fn checks_to_try(suspects: [Fault], current: Setup) -> List<Check> {
   var checks = List<Check>()
   methods = Set.of([Method.look] + suspects.flat_map(methods_for))
   for setup in Set.of([current] + usual_setups()) {
+    // He sees the lamps at each step, and they might leave the meter nothing to tell.
+    if first_telling_bench(suspects, current, setup) is some(bench) {
+      checks.push(Check { setup: bench, method: :look })
+      continue
+    }
+
     is_powered = not setup.is_fuse_blown and setup.switches_on.has(true)
     for method in methods {
       if is_powered and method is :meter(:ohms, _, _) { continue }
@@ -74,6 +81,19 @@ fn checks_to_try(suspects: [Fault], current: Setup) -> List<Check> {
   }
 
   checks
+}
+
+// The first bench on the way to `wanted` whose lamps would safely tell some suspects apart.
+fn first_telling_bench(suspects: [Fault], current: Setup, wanted: Setup) -> Setup? {
+  var bench = current
+  for step in steps.between(current, wanted) {
+    bench = step.applied_to(bench)
+    look = Check { setup: bench, method: :look }
+    sights = suspects.map(suspect => outcome_of(suspect, look))
+    if Set.of(sights).size > 1 and not sights.has(:fuse_blew) { return bench }
+  }
+
+  none
 }
 
 fn usual_setups() -> List<Setup> {

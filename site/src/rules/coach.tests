@@ -1,4 +1,4 @@
-import ../circuit/faults
+import ../circuit/faults { Level }
 import ../circuit/setup { every_setup }
 import ../fingerprints { fingerprint }
 import ../wording
@@ -19,30 +19,53 @@ test "there's no hint once one suspect is left" {
   expect best_hint([], all_on) is none
 }
 
-test "following the hints finds every fault within three checks" {
-  for fault in faults.Level.basic.suspects() {
-    notebook = hunt.coached(jobs.basic(fault))
-    expect notebook.suspects == [fault]
-    expect notebook.entries.size <= 1 + 3
-  }
+test "following the hints finds every Basic fault within three checks, and Advanced within six" {
+  set_time_limit(120s)
+  (level, most_checks) = each((Level.basic, 3), (Level.advanced, 6))
+  job = each(jobs.of_level(level))
+  notebook = hunt.coached(job)
+  expect notebook.suspects == [job.fault]
+  expect notebook.checks().size <= most_checks
+  expect notebook.checks().all(entry => entry.has_narrowed())
 }
 
 // The complaint is always the first reading, so any list of suspects is part of one of these.
-fn groups_by_complaint() -> Set<List<Fault>> {
-  Set.of(faults.Level.basic.suspects().map(fault => Hunt(jobs.basic(fault)).notebook.suspects))
+fn groups_by_complaint(level: Level) -> List<List<Fault>> {
+  Set.of(jobs.of_level(level).map(job => Hunt(job).notebook.suspects)).map(group => group)
 }
 
-test "every list of two or more suspects has a hint, whose branches foretell what's left" {
-  set_time_limit(120s)
-  for group in groups_by_complaint() {
-    for subset in 0..1 << group.size {
-      var suspects = List<Fault>()
-      for i, fault in group {
-        if (subset >> i) & 1 == 1 { suspects.push(fault) }
-      }
-
-      if suspects.size >= 2 { expect_true_branches(suspects) }
+// Every `stride`th way to choose two or more of the group, beginning with the whole of it.
+fn subsets_of(group: [Fault], stride: Int) -> List<List<Fault>> {
+  var subsets = List<List<Fault>>()
+  for left_out in 0..1 << group.size by stride {
+    var suspects = List<Fault>()
+    for i, fault in group {
+      if (left_out >> i) & 1 == 0 { suspects.push(fault) }
     }
+
+    if suspects.size >= 2 { subsets.push(suspects) }
+  }
+
+  subsets
+}
+
+test "every list of two or more Basic suspects has a hint, whose branches foretell what's left" {
+  set_time_limit(120s)
+  for group in groups_by_complaint(:basic) {
+    for suspects in subsets_of(group, 1) { expect_true_branches(suspects) }
+  }
+}
+
+// A group of 13 has over 8,000 lists, so this takes a sample. slow/every_hint.sh has them all.
+test "lists of Advanced suspects have such hints too, as does every pair" {
+  set_time_limit(120s)
+  group = each(groups_by_complaint(:advanced))
+  for suspects in subsets_of(group, if group.size > 6 { 199 } else { 1 }) {
+    expect_true_branches(suspects)
+  }
+
+  for i, one in group {
+    for other in group[..i] { expect_true_branches([other, one]) }
   }
 }
 
@@ -57,10 +80,10 @@ fn expect_true_branches(suspects: [Fault]) {
   }
 }
 
-test "on every bench, each complaint gets the hint that it always has" {
+test "on every bench, each Basic complaint gets the hint that it always has" {
   set_time_limit(120s)
   var lines = List<Text>()
-  for group in groups_by_complaint() {
+  for group in groups_by_complaint(:basic) {
     for bench in every_setup() {
       check = best_hint(group, bench)?.check else continue
       mode = if check.method is :meter(dial, _, _) { dial.name } else { "" }

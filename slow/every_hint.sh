@@ -1,0 +1,31 @@
+#!/bin/sh
+# Asks the coach about every list of Advanced suspects that one complaint can lead to, and follows
+# its hints with every job from every setup. That takes a few minutes, so the gate has only a sample.
+# Run it after a change to the circuit or the coach.
+#
+# It works on a copy, since `stet test` runs every test that's in the project.
+set -e
+copy=$(mktemp -d)
+trap 'rm -rf "$copy"' EXIT
+cd "$(dirname "$0")"/../site/src
+cp -R circuit rules fingerprints.tests wording.stet "$copy"
+cd "$copy"
+cat >> rules/coach.tests <<'END'
+
+test "in full, every list of Advanced suspects has a hint" {
+  set_time_limit(20m)
+  for suspects in subsets_of(each(groups_by_complaint(:advanced)), 1) {
+    expect_true_branches(suspects)
+  }
+}
+END
+cat >> rules/steps.tests <<'END'
+
+test "in full, every Advanced job's hints can be followed from every setup" {
+  set_time_limit(20m)
+  job = each(jobs.of_level(:advanced))
+  for start in every_setup() { follow_hints_from(start, job) }
+}
+END
+stet test --optimized rules/coach.tests --only "in full"
+stet test --optimized rules/steps.tests --only "in full"
