@@ -9,6 +9,7 @@ copy=$(mktemp -d)
 trap 'rm -rf "$copy"' EXIT
 cd "$(dirname "$0")"/../site/src
 cp -R circuit rules fingerprints.tests wording.stet "$copy"
+head -n 1 ../../package.stet > "$copy"/package.stet
 cd "$copy"
 cat >> rules/coach.tests <<'END'
 
