@@ -3,6 +3,7 @@ import icons { Icon }
 import widgets/dialog
 import widgets/toasts
 import widgets/tooltips
+import ./circuit/faults { Level }
 import ./debrief_screen { DebriefScreen }
 import ./hunt_screen { HuntScreen }
 import ./panels/field_guide { FieldGuide }
@@ -21,6 +22,13 @@ view Page() {
   <div class="dark workshop" on.keydown={keys.press(event)}>
     <header class="masthead">
       <h1><Icon name={icons.zap}/>"Multimeter Fault Hunt"</h1>
+      <div class="segmented courses" role="group" aria-label="Course">
+        for level in Level.all {
+          <button aria-pressed={level == game.level} on.click={game.change_course(level)}>
+            {level.label}
+          </button>
+        }
+      </div>
       for book in Book.all {
         <button class="ghost" aria-label={book.title} on.click={@open_book = book}>
           <Icon name={if book == :guide { icons.book_open } else { icons.clipboard_list }}/>
@@ -28,7 +36,7 @@ view Page() {
         </button>
       }
     </header>
-    <main key={game.trailer_number}>
+    <main key={game.trailer_name}>
       if game.current.ending() is some(ending) {
         <DebriefScreen ending={ending}/>
       } else {
@@ -51,7 +59,7 @@ view BookDialog(book: Book, on.close) {
     </header>
     match book {
       :guide => <FieldGuide/>
-      :logbook => <Logbook scores={game.scores}/>
+      :logbook => <Logbook level={game.level} scores={game.scores}/>
     }
   </dialog.Dialog>
 }

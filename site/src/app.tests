@@ -178,6 +178,7 @@ test "an early save opens with the same notebook, bench and logbook" {
   tab = open_tab("/")
   tab.store(:local, "course", early_save)
   tab.reload()
+  expect tab.attribute("Basic", "aria-pressed") == "true"
   expect tab.is_visible("Trailer 3 · The complaint") and tab.is_visible("Blown!")
   expect tab.texts(css(".notebook li"))
     == ["1 0.1 Ω Junction, brown → Frame All switches on, trailer unplugged, fuse blown"]
@@ -187,6 +188,9 @@ test "an early save opens with the same notebook, bench and logbook" {
   cells = tab.texts(css("tbody td"))
   expect cells[..5] == ["2", "Corroded left ground bolt", "Missed", "1", "0"]
   expect cells[5..] == ["1", "Broken rear yellow wire", "Found and proved", "2", "2"]
+  for target in ["Close", "Advanced"] { tab.click(target) }
+  expect tab.is_visible("Trailer 1 · The complaint")
+  expect tab.stored(:local, "course") == early_save
 }
 
 test "saved text that can't be read starts the course again" {

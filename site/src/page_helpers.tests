@@ -1,7 +1,9 @@
 import json
 import test_tabs { BrowserTab, css, open_tab }
-import ./circuit/faults { Fault }
-import ./rules/course { Course }
+import ./circuit/faults { Fault, Level }
+import ./rules/course { Course, Score }
+import ./rules/hunt { Ending }
+import ./rules/jobs { Job }
 
 // How the four bulbs are drawn, from the right turn bulb at the top to the left one at the bottom.
 pub fn lamps(tab: BrowserTab) -> Text {
@@ -39,14 +41,40 @@ pub fn skip_trailers(tab: BrowserTab, count: Int) {
   }
 }
 
-pub fn open_trailer_with(fault: Fault, browser: Str = "tab") -> BrowserTab {
-  var course = Course { moves: [:give_up] }
-  while course.current_hunt().ending()?.fault != fault {
-    course.move_on()
-    course.moves.push(:give_up)
+pub table slot_of(level: Level) -> Str {
+  :basic    => "course"
+  :advanced => "advanced-course"
+}
+
+// Opens the first trailer that has this job. A saved course is on the one after its last score.
+pub fn open_job(job: Job, browser: Str = "tab") -> BrowserTab {
+  ending = Ending { fault: :broken(:strap), verdict: :gave_up }
+  var course = Course { level: job.level }
+  while jobs.numbered(job.level, course.trailer_number()) != job {
+    course.finished.push(Score { ending, checks: 0, useful_checks: 0 })
   }
 
   tab = open_tab("/", browser: browser)
-  tab.store(:local, "course", json.encode(Course { finished: course.finished }))
+  tab.store(:local, slot_of(job.level), json.encode(course))
+  if job.level == :advanced { tab.click("Advanced") }
   tab
+}
+
+pub fn open_trailer_with(fault: Fault, browser: Str = "tab") -> BrowserTab {
+  open_job(jobs.basic(fault), browser: browser)
+}
+
+pub fn open_advanced(trailer_number: Int) -> BrowserTab {
+  open_job(jobs.numbered(:advanced, trailer_number))
+}
+
+// The notebook's outcomes, newest first.
+pub fn outcomes(tab: BrowserTab) -> List<Text> { tab.texts(css(".notebook .outcome")) }
+
+// The suspects that a hint marks. It's hidden again afterward.
+pub fn suspects(tab: BrowserTab) -> List<Text> {
+  tab.click("Hint")
+  labels = marked(tab, "suspect")
+  tab.click("Hide the hint")
+  labels
 }

@@ -65,6 +65,11 @@ fn phrase_for(step: Step) -> Phrase {
   }
 }
 
+// This reads as in "the left turn switch".
+pub fn switches_on_text(setup: Setup) -> Text {
+  listed(Switch.all.filter(switch => setup.is_on(switch)).map(switch_name)).lower_ascii()
+}
+
 fn switch_name(switch: Switch) -> Text { "the {switch.label} switch" }
 
 // The ways in which a bulb can differ from a sound trailer's.

@@ -12,7 +12,13 @@ pub view WorkPanel(notebook: Notebook) {
     <p class="eyebrow">"Trailer {game.trailer_number} · The complaint"</p>
     <h2 tabindex="-1" autofocus>{wording.reading_text(notebook.complaint())}</h2>
     <p>
-      "That's with every switch on. One break, short or corroded ground is to blame. "
+      if notebook.level == :basic {
+        "That's with every switch on. One break, short or corroded ground is to blame. "
+      } else {
+        "The customer tried only "
+        <b>{wording.switches_on_text(notebook.complaint().check.setup)}</b>
+        ". One break, short, corroded ground or feed, or pair of touching wires is to blame. "
+      }
       "Find it in as few checks as you can."
     </p>
   </hgroup>

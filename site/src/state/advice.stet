@@ -13,7 +13,7 @@ pub live is_showing = @asked?.suspects == game.current.notebook.suspects
 pub live hint: Hint? = if @is_showing { @asked?.hint } else { none }
 
 task forget {
-  restart on game.trailer_number
+  restart on game.trailer_name
 
   dismiss()
 }

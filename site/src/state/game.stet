@@ -1,26 +1,53 @@
-// The course and the hunt that's under way, which are saved in the browser.
+// The two courses, the one that's chosen and the hunt that's under way, which are saved in the
+// browser.
+import json { Json }
 import storage
+import ../circuit/faults { Level }
 import ../rules/course { Course }
 import ../rules/hunt { Move }
 
-live saved = storage.slot("course", Course {})
+data Choice { level: Level = :basic }
+Choice is Json
 
-pub live trailer_number = @saved.value.trailer_number()
-pub live current = @saved.value.current_hunt()
-pub live scores = @saved.value.scores()
+// Each course has a slot of its own, so saving one can't touch the other.
+live basic = storage.slot("course", Course {})
+live advanced = storage.slot("advanced-course", Course { level: :advanced })
+live choice = storage.slot("chosen-course", Choice {})
+
+pub live level = @choice.value.level
+live saved = if @level == :basic { @basic.value } else { @advanced.value }
+
+pub live trailer_number = @saved.trailer_number()
+pub live current = @saved.current_hunt()
+pub live scores = @saved.scores()
+
+// Both courses number their trailers from 1, so it takes this to tell which is on the bench.
+pub live trailer_name = "{@level.label} {@trailer_number}"
 
 // The trailer whose fault the trainee has put the meter down to name.
-var being_named: Int? = none
-pub live is_naming = @being_named == @trailer_number
+var being_named: Text? = none
+pub live is_naming = @being_named == @trailer_name
 
-pub fn start_naming() { @being_named = @trailer_number }
+task forget_naming {
+  restart on @level
+
+  stop_naming()
+}
+
+pub fn start_naming() { @being_named = @trailer_name }
 
 pub fn stop_naming() { @being_named = none }
+
+pub fn change_course(chosen: Level) { @choice.set(Choice { level: chosen }) }
 
 pub fn play(move: Move) {
   // Another tab may just have moved on, and this move wasn't meant for its trailer.
   meant_for = @trailer_number
-  @saved.change(it => if it.trailer_number() == meant_for { it.play(move) })
+  change(it => if it.trailer_number() == meant_for { it.play(move) })
 }
 
-pub fn next_trailer() { @saved.change(it => it.move_on()) }
+pub fn next_trailer() { change(it => it.move_on()) }
+
+fn change(make_change: pure fn(edit Course)) {
+  if @level == :basic { @basic.change(make_change) } else { @advanced.change(make_change) }
+}

@@ -25,7 +25,7 @@ pub live display: Outcome? = if @hookup.red is some(red) {
 }
 
 task put_away {
-  restart on game.trailer_number
+  restart on game.trailer_name
 
   (@hookup, @in_hand) = (Hookup {}, :red)
 }
