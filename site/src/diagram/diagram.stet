@@ -26,7 +26,9 @@ pub view Diagram(
         <Scenery/>
         for part in Part.all {
           is_pulled = wiring.connector_of(part) is not none and setup.opens(part)
-          if not is_pulled { <Wire part={part}/> }
+          if not is_pulled {
+            <Wire color={layout.color_of(part)} route={layout.route_of(part)}/>
+          }
         }
         <Fittings/>
         on_wires()

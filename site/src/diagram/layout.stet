@@ -110,17 +110,22 @@ pub fn place_of(fault: Fault) -> Spot {
     :corroded(ground) => middle_of(ground.part)
     :corroded_feed(feed) => middle_of(feed.part)
     :shorted(run) => spot(spot_of(run.point).x - 45.0, spot_of(run.point).y)
-    :touching(pair) => meeting_place(pair)
+    :touching(:green_yellow) => spot(570, 260)
+    :touching(pair) => spot(spot_of(pair.from).x + 24.0, bridge_of(pair)[2].y)
   }
 }
 
-// Touching wires are marked off to one side, which leaves their test points clear.
-table meeting_place(pair: Pair) -> Spot {
-  :green_brown    => spot(668, 262)
-  :green_yellow   => spot(566, 260)
-  :brown_yellow   => spot(668, 318)
-  :right_pigtails => spot(910, 145)
-  :left_pigtails  => spot(910, 495)
+// The line that joins two touching wires, in five corners, of which the third is where they meet.
+// From green to yellow it bows out, since it would seem to touch the brown wire's point.
+pub fn bridge_of(pair: Pair) -> List<Spot> {
+  (from, to) = (spot_of(pair.from), spot_of(pair.to))
+  x = if pair == :green_yellow { from.x - 26.0 } else { from.x }
+  [from, spot(x, from.y + 20.0), spot(x, halfway(from, to).y), spot(x, to.y - 20.0), to]
+}
+
+// The color of the wire that leads to a point.
+pub fn color_at(point: Point) -> Color {
+  color_of(Part.all.first_where(part => part.to == point) else panic("no wire leads there"))
 }
 
 // The value of a polyline's `points`.

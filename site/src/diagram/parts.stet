@@ -1,14 +1,11 @@
 // The symbols for the circuit's parts.
 import ../circuit/readings { Glow }
 import ../circuit/wiring { Bulb, Connector, Part, Switch }
-import ./layout { middle_of }
+import ./layout { Color, Spot, middle_of }
 import ./pressable { Pressable }
 
-pub view Wire(part: Part) {
-  <polyline
-    class="wire {layout.color_of(part).name}"
-    points={layout.points_text(layout.route_of(part))}
-  />
+pub view Wire(color: Color, route: [Spot]) {
+  <polyline class="wire {color.name}" points={layout.points_text(route)}/>
 }
 
 pub view SwitchSymbol(switch: Switch, is_on: Bool, is_disabled: Bool, on.press) {
