@@ -1,7 +1,8 @@
 import test_tabs { BrowserTab, css, open_tab, wait }
-import ./circuit/faults
-import ./circuit/wiring { Bulb }
-import ./page_helpers { answer, display, lamps, marked, open_trailer_with, skip_trailers }
+import ./circuit/faults { Pair }
+import ./circuit/wiring { Bulb, Switch }
+import ./page_helpers { answer, display, lamps, marked, open_job, open_trailer_with, skip_trailers }
+import ./rules/jobs
 
 with test_tabs
 
@@ -149,6 +150,43 @@ test "the replay shows a bad ground's current feeding back, and the hunt doesn't
   expect tab.count(css(".backward[data-part=left_tail_bulb]")) == 1
   expect tab.count(css(".current:not(.backward)[data-part=right_tail_bulb]")) == 1
   expect tab.count(css(".current[data-part=brown_front]")) == 0
+}
+
+test "the replay shows the current crossing from the wire that's fed, and the hunt doesn't" {
+  (pair, upper, lower) = each(
+    (Pair.green_brown, Switch.right_turn, Switch.tail),
+    (Pair.green_yellow, Switch.right_turn, Switch.left_turn),
+    (Pair.brown_yellow, Switch.tail, Switch.left_turn),
+    (Pair.right_pigtails, Switch.right_turn, Switch.tail),
+    (Pair.left_pigtails, Switch.tail, Switch.left_turn),
+  )
+
+  fed = each(upper, lower)
+  tab = open_job(jobs.advanced(:touching(pair), fed))
+  expect tab.count(css(".current, .bridge")) == 0
+  for target in ["Trailer connector", "Frame", "Name the fault", "Give up, and show me"] {
+    tab.click(target)
+  }
+
+  select_step(tab, 0)
+  crossing = css(".current[data-part={pair.name}]")
+  expect tab.attribute(css(".bridge-culprit"), "data-pair") == pair.name
+  expect tab.attribute(crossing, "points") == tab.attribute(css(".bridge-culprit .edge"), "points")
+  expect tab.count(css(".backward[data-part={pair.name}]")) == if fed == lower { 1 } else { 0 }
+  select_step(tab, 1)
+  expect tab.count(crossing) == 0
+}
+
+test "the timeline has room for the 13 suspects that a complaint can leave" {
+  tab = open_job(jobs.advanced(:broken(:yellow_rear), :left_turn))
+  tab.resize(each(320, 1400), 800)
+  for target in ["Frame", "Name the fault", "Give up, and show me"] { tab.click(target) }
+  expect tab.texts(css(".change"))[0] == "78 → 13 suspects"
+  (pips, change) =
+    (tab.bounding_box(css("li:first-child .pips")), tab.bounding_box(css("li:first-child .change")))
+  expect pips.x + pips.width < change.x
+  expect not tab.overflows_horizontally(css(".timeline"))
+  expect tab.bounding_box(css("li:last-child .pips")).width == pips.width
 }
 
 test "the arrows step through the replay, and stop at its ends" {

@@ -1,5 +1,5 @@
 // The electricity in a trailer that has a given fault and setup.
-import ./faults { Fault }
+import ./faults { Fault, Pair }
 import ./network { Link, Network }
 import ./setup { Setup }
 import ./wiring { Part, Point, battery_ohms, battery_volts, fuse_amps, fuse_ohms }
@@ -30,6 +30,12 @@ pub fn Trailer.ohms_between(self, a: Point, b: Point) -> F64? {
 pub fn Trailer.amps_through(self, part: Part) -> F64 {
   ohms = resistance(part, @fault, @setup) else return 0.0
   @volts_between(part.from, part.to) / ohms
+}
+
+// The current that crosses between two wires, from the pair's first to its second.
+pub fn Trailer.amps_across(self, pair: Pair) -> F64 {
+  if @fault != :touching(pair) { return 0.0 }
+  @volts_between(pair.from, pair.to) / faults.touch_ohms
 }
 
 pub fn Trailer.blows_fuse(self) -> Bool {

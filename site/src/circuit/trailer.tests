@@ -53,6 +53,12 @@ test "touching wires feed each other" {
   expect is_near(idle.ohms_between(:left_tail_contact, :left_turn_contact), 0.1 * 30.0 / 30.1)
 }
 
+test "the current that crosses between touching wires is all that the unfed bulb gets" {
+  lit = Trailer(:touching(:left_pigtails), left_turn_alone)
+  expect is_near(lit.amps_across(:left_pigtails), -lit.amps_through(:left_tail_bulb))
+  expect lit.amps_across(:left_pigtails) < -0.5 and lit.amps_across(:brown_yellow) == 0.0
+}
+
 test "a lamp with no ground feeds back through both tail bulbs" {
   trailer = Trailer(:broken(:left_bolt), left_turn_on)
   amps = 12.6 / (loop_ohms + 2.0 * 24.05)

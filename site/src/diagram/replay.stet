@@ -6,18 +6,19 @@ import ../circuit/trailer { Trailer }
 import ../rules/notebook { Entry }
 import ../state/meter { Hookup }
 import ../wording
-import ./current { Current }
+import ./current { Crossing, Current }
 import ./diagram { Diagram }
 import ./markers { Marker }
 import ./probes { Probes }
 
 pub view Replay(entry: Entry, is_complaint: Bool, truth: Fault) {
   check = entry.reading.check
+  trailer = Trailer(truth, check.setup)
   lamps = outcome_of(truth, Check { ..check, method: :look })
   is_fuse_blown = check.setup.is_fuse_blown or lamps == :fuse_blew
 
   <Diagram setup={Setup { ..check.setup, is_fuse_blown }} lamps={lamps} is_disabled={true}>
-    view on_wires() { <Current trailer={Trailer(truth, check.setup)}/> }
+    view on_wires() { <Current trailer={trailer}/> }
     if check.method is :meter(mode, red, black) {
       <Probes hookup={Hookup { mode, red, black }} is_disabled={true}/>
       <rect class="little-meter" x="24" y="560" width="220" height="68" rx="16"/>
@@ -32,5 +33,6 @@ pub view Replay(entry: Entry, is_complaint: Bool, truth: Fault) {
     for fault in entry.left key fault.label() {
       <Marker fault={fault} standing={if fault == truth { :culprit } else { :suspect }}/>
     }
+    if truth is :touching(pair) { <Crossing trailer={trailer} pair={pair}/> }
   </Diagram>
 }
