@@ -26,6 +26,23 @@ pub view FieldGuide() {
       "tail bulb is 24 Ω, but a short is close to nothing. Unplug a lamp to see if it takes the "
       "short with it."
     </Topic>
+    <Topic title="Advanced: try the other switches">
+      "The customer tried only one. Turn the others on too, and watch the lamps. If their bulbs "
+      "suffer as well, look at what they all share: the battery's cables, the switch feed or the "
+      "ground. If they don't, stay on the first bulb's own wire."
+    </Topic>
+    <Topic title="Advanced: measure a drop with the lamps on">
+      "A corroded feed dims a bulb, as a corroded ground does. With its lamp unplugged, a wire reads "
+      "12.6 V right through corrosion, so keep the bulb lit. If the bulb's contact has about 12 V, "
+      "look at the ground. If it's low, put a probe on each side of a part of the feed: a sound one "
+      "drops almost nothing, and a corroded one drops several volts."
+    </Topic>
+    <Topic title="Advanced: a bulb that should be off">
+      "If it's bright, look for two wires touching. Try one switch at a time, since with all of them "
+      "on the lamps look right. Then switch off, unplug both lamps, and read ohms between the two "
+      "wires at the junction. Close to nothing means the harness, and OL means a lamp's pigtails. "
+      "If the bulb is only dim, suspect a bad ground."
+    </Topic>
     <div>
       <h3>"Keys"</h3>
       <shortcuts.Sheet commands={keys.commands}/>
