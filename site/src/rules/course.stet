@@ -21,7 +21,7 @@ fn Course.job(self) -> Job { jobs.numbered(@level, @trailer_number()) }
 pub fn Course.current_hunt(self) -> Hunt {
   claim if leave_fuse_blown(@moves) { not result.has_fuse_to_lose() }
   claim comes_from(@moves, result.notebook)
-  claim result.hides(@job().fault)
+  claim result.hides(@job().fault) and result.notebook.level == @job().level
 
   // The page gets each hunt from here, so this is what carries Hunt.play's claims over to it.
   claim identical(some(result), @hunt_after(@moves.size))

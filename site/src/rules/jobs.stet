@@ -4,7 +4,7 @@
 // may change this order, as a new fault or another resistance could. jobs.tests would notice.
 import random
 import ../circuit/faults { Fault, Level }
-import ../circuit/readings { Check, outcome_of, sound_lamps }
+import ../circuit/readings { Check, agree, outcome_of, sound_lamps }
 import ../circuit/setup { Setup, all_on, only_on }
 import ../circuit/wiring { Switch }
 
@@ -47,15 +47,51 @@ pub fn of_level(level: Level) -> List<Job> {
 
 // Trailers are numbered from 1.
 pub fn numbered(level: Level, trailer_number: Int) -> Job {
+  claim of_level(level).has(result)
+
   size = of_level(level).size
   round(level, (trailer_number - 1) / size)[(trailer_number - 1) % size]
 }
 
 // Each round has every job once. They're numbered from 0.
 fn round(level: Level, number: Int) -> List<Job> {
+  claim is_permutation(result, of_level(level))
+
   var order = of_level(level)
   var generator = random.new(number)
   generator.shuffle(edit order)
   if number == 0 { order.sort_by(job => openers.find(job) else openers.size) }
   order
+}
+
+// Cut into rounds, a course's trailers have each of its jobs as often as its list does.
+pub proof fn trailers_come_in_rounds(level: Level, number: u32, position: u32, job: Job) {
+  spec size = of_level(level).size
+
+  require position < size
+
+  claim numbered(level, Int(number) * size + position + 1) == round(level, number)[position]
+  claim round(level, number).count_of(job) == of_level(level).count_of(job)
+}
+
+// An Advanced complaint always shows something wrong, and every suspect that fits it is in the list
+// once with that same switch. The prover can't run the solver, so the build tries every case.
+claim are_complaints_fair
+
+const are_complaints_fair: Bool = is_fair(advanced_jobs)
+
+fn is_fair(list: [Job]) -> Bool {
+  Set.of(list.map(job => job.arrival)).all(arrival => {
+    look = Check { setup: arrival, method: :look }
+    sights = Map.of(faults.all(), fault => (fault, outcome_of(fault, look)))
+    list.filter(job => job.arrival == arrival).all(job => {
+      complaint = outcome_of(job.fault, look)
+      is_once_each = sights.all((suspect, sight) => {
+        not agree(sight, complaint)
+          or list.count(other => other == Job { ..job, fault: suspect }) == 1
+      })
+
+      job.level == :advanced and complaint != sound_lamps(arrival) and is_once_each
+    })
+  })
 }
