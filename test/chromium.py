@@ -14,6 +14,7 @@ import threading
 SCORE = {
     "ending": {"fault": {"broken": "strap"}, "verdict": "gave_up"}, "checks": 0, "useful_checks": 0,
 }
+SLOTS = {"basic": "course", "advanced": "advanced-course"}
 
 
 class Browser:
@@ -55,9 +56,15 @@ class Browser:
             sys.exit(f"{method} failed: {reply}")
         return reply["result"]
 
-    def open_trailer(self, address, trailer):
-        course = json.dumps({"finished": [SCORE] * (trailer - 1), "moves": []})
-        source = f"localStorage.setItem('course', {json.dumps(course)})"
+    def open_trailer(self, address, trailer, level="basic"):
+        saved = {
+            SLOTS[level]: {"level": level, "finished": [SCORE] * (trailer - 1), "moves": []},
+            "chosen-course": {"level": level},
+        }
+        source = "".join(
+            f"localStorage.setItem('{key}', {json.dumps(json.dumps(value))});"
+            for key, value in saved.items()
+        )
         script = self.call("Page.addScriptToEvaluateOnNewDocument", source=source)
         self.events.clear()
         self.call("Page.navigate", url=address)

@@ -1,10 +1,10 @@
 #!/usr/bin/env python3
 """Checks that until the answer, the built page's markup depends only on the readings.
 
-It takes one tour of the page with each of the 50 faults, in Chromium. Whenever two trailers have
-shown the same lamps, fuse and meter readings so far, their whole documents have to be the same,
-apart from the trailer's number. A page test can only ask for the attributes that it knows of, so it
-would miss a new class, style or tooltip that gave the fault away.
+It takes one tour of the page with each trailer of a round, in Chromium. Whenever two trailers have
+shown the same switches, lamps, fuse and meter readings so far, their whole documents have to be the
+same, apart from the trailer's number. A page test can only ask for the attributes that it knows of,
+so it would miss a new class, style or tooltip that gave the fault away.
 """
 import difflib
 import functools
@@ -15,7 +15,7 @@ from concurrent.futures import ThreadPoolExecutor
 
 from chromium import open_browser, serve_site
 
-TRAILERS = range(1, 51)
+ROUND_SIZES = {"basic": 50, "advanced": 111}
 BROWSER_COUNT = 3
 
 # These are the controls to click, in order. One that isn't on the page is passed over.
@@ -25,8 +25,11 @@ NAMING = [
     "Break", "Choose Broken rear yellow wire",
     "Short", "Choose Shorted brown harness wire",
     "Corroded ground", "Choose Corroded hinge strap",
+    "Corroded feed", "Choose Corroded yellow plug pin",
+    "Wires touching", "Choose Left pigtails touching",
     "Keep testing",
 ]
+ONLY_ADVANCED = set(NAMING[-5:-1])
 TOUR = [
     "(the start)", "Field guide", "Close", *HINTS, *NAMING, "Hide the hint",
     "Tail switch", "Replace the blown fuse", "Switch feed",
@@ -61,6 +64,7 @@ TAKE_TOUR = """async labels => {
     await settle();
     stops.push({
       was_clicked: control != undefined,
+      switches: all("[aria-label$=switch][role=button]").map(one => one.ariaPressed).join(),
       lamps: all(".bulb").map(nameOf).join(),
       is_fuse_blown: all(".fuse.blown").length > 0,
       display: document.querySelector(".digits")?.textContent,
@@ -78,24 +82,24 @@ def differences(one, other):
     return "\n".join(list(difflib.unified_diff(*tags, n=1, lineterm=""))[2:30])
 
 
-def take_tours(address, trailers):
+def take_tours(address, level, trailers):
     tours = []
     with open_browser() as browser:
         browser.call("Page.addScriptToEvaluateOnNewDocument", source=NO_TIMERS_OR_CHANCE)
         for trailer in trailers:
-            browser.open_trailer(address, trailer)
+            browser.open_trailer(address, trailer, level)
             tours.append((trailer, browser.evaluate(f"({TAKE_TOUR})({json.dumps(TOUR)})")))
     return tours
 
 
-def compare(tours):
+def compare(level, tours):
     first_with = {}
     compared = set()
     for trailer, stops in tours:
         known = ()
         for label, stop in zip(TOUR, stops):
             display = stop["display"] if label in TAKES_A_READING else None
-            known += ((stop["lamps"], stop["is_fuse_blown"], display),)
+            known += ((stop["switches"], stop["lamps"], stop["is_fuse_blown"], display),)
             markup, count = re.subn(f"Trailer {trailer} ·", "Trailer ·", stop["markup"])
             if label == TOUR[0] and count != 1:
                 sys.exit(f"The page isn't on trailer {trailer}.")
@@ -111,15 +115,16 @@ def compare(tours):
 
     # Without this, the test would go on passing once a control had been renamed.
     missed = [TOUR[step] for step in range(1, len(TOUR)) if step not in compared]
-    if missed:
-        sys.exit(f"No two trailers were compared after {missed}.")
+    if set(missed) != (ONLY_ADVANCED if level == "basic" else set()):
+        sys.exit(f"In {level}, the steps after which no two trailers were compared are {missed}.")
 
 
 def main():
     address = serve_site()
-    shares = [TRAILERS[first::BROWSER_COUNT] for first in range(BROWSER_COUNT)]
-    with ThreadPoolExecutor() as pool:
-        compare(sum(pool.map(functools.partial(take_tours, address), shares), []))
+    for level, size in ROUND_SIZES.items():
+        shares = [range(first + 1, size + 1, BROWSER_COUNT) for first in range(BROWSER_COUNT)]
+        with ThreadPoolExecutor() as pool:
+            compare(level, sum(pool.map(functools.partial(take_tours, address, level), shares), []))
 
 
 main()

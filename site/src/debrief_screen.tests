@@ -1,7 +1,7 @@
 import test_tabs { BrowserTab, css, open_tab, wait }
 import ./circuit/faults { Pair }
 import ./circuit/wiring { Bulb, Switch }
-import ./page_helpers { answer, display, lamps, marked, open_job, open_trailer_with, skip_trailers }
+import ./page_helpers { answer, display, lamps, marked, open_job, sample_jobs, skip_trailers }
 import ./rules/jobs
 
 with test_tabs
@@ -231,7 +231,7 @@ test "the replay doesn't say that current is flowing through a blown fuse" {
 
 test "with any fault, the replay's current fits its fuse and lit bulbs, or is said to be past" {
   set_time_limit(120s)
-  tab = open_trailer_with(each(faults.Level.basic.suspects()))
+  tab = open_job(each(sample_jobs()))
   for target in ["Tail switch", "Frame", "Name the fault", "Give up, and show me"] {
     tab.click(target)
   }

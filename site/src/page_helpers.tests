@@ -1,6 +1,7 @@
 import json
 import test_tabs { BrowserTab, css, open_tab }
 import ./circuit/faults { Fault, Level }
+import ./circuit/readings { Check, Reading, outcome_of }
 import ./rules/course { Course, Score }
 import ./rules/hunt { Ending }
 import ./rules/jobs { Job }
@@ -58,6 +59,22 @@ pub fn open_job(job: Job, browser: Str = "tab") -> BrowserTab {
   tab.store(:local, slot_of(job.level), json.encode(course))
   if job.level == :advanced { tab.click("Advanced") }
   tab
+}
+
+// A page test is too slow for all 161 jobs. These are all of Basic's, and those of Advanced that
+// are the first to have one of the new faults, or a complaint.
+pub fn sample_jobs() -> List<Job> {
+  var sample = jobs.of_level(:basic), new_faults = Set<Fault>(), complaints = Set<Reading>()
+  for job in jobs.of_level(:advanced) {
+    check = Check { setup: job.arrival, method: :look }
+    complaint = Reading { check, outcome: outcome_of(job.fault, check) }
+    is_new_fault = not Level.basic.teaches(job.fault.kind()) and not new_faults.has(job.fault)
+    if is_new_fault or not complaints.has(complaint) { sample.push(job) }
+    new_faults.add(job.fault)
+    complaints.add(complaint)
+  }
+
+  sample
 }
 
 pub fn open_trailer_with(fault: Fault, browser: Str = "tab") -> BrowserTab {

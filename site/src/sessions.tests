@@ -5,9 +5,10 @@ import test_tabs { BrowserTab, css }
 import ./circuit/faults { Fault }
 import ./circuit/model { Model }
 import ./circuit/readings { Check, Method, Mode, Outcome, Reading, agree }
-import ./circuit/setup { Setup, all_on }
+import ./circuit/setup { Setup }
 import ./circuit/wiring { Bulb, Connector, Point, Switch }
-import ./page_helpers { display, lamps, marked, open_trailer_with }
+import ./page_helpers { display, lamps, marked, open_job, sample_jobs }
+import ./rules/jobs { Job }
 import ./wording
 
 with test_tabs
@@ -23,8 +24,7 @@ type Click =
 
 // Each fault gets its own series of clicks.
 fn clicks_for(fault: Fault, count: Size) -> List<Click> {
-  var dice =
-    random.new(faults.Level.basic.suspects().find(fault) else panic("there's no such fault"))
+  var dice = random.new(faults.all().find(fault) else panic("there's no such fault"))
   List.filled_by(count, _ => match dice.below(10) {
     0 | 1 => Click.flip(Switch.all[dice.below(3)])
     2 | 3 => Click.toggle(Connector.all[dice.below(3)])
@@ -51,16 +51,16 @@ fn make(click: Click, tab: BrowserTab) {
 // He goes by README.md, and uses none of the code in rules/ or state/.
 data Onlooker {
   fault: Fault,
-  bench: Setup = all_on,
+  bench: Setup,
   mode: Mode = :volts,
   red: Point? = none,
   black: Point = :battery_minus,
   notes: List<Reading> = [],
-  suspects: List<Fault> = faults.Level.basic.suspects(),
+  suspects: List<Fault>,
 }
 
-fn Onlooker.new(fault: Fault) -> Onlooker {
-  var onlooker = Onlooker { fault }
+fn Onlooker.new(job: Job) -> Onlooker {
+  var onlooker = Onlooker { fault: job.fault, bench: job.arrival, suspects: job.level.suspects() }
   onlooker.see(:look)
   onlooker
 }
@@ -125,10 +125,10 @@ fn expect_notebook(tab: BrowserTab, notes: [Reading]) {
 
 test "with any fault, the bench, the notebook and the suspects follow just what was clicked" {
   set_time_limit(120s)
-  fault = each(faults.Level.basic.suspects())
-  tab = open_trailer_with(fault)
-  var onlooker = Onlooker(fault)
-  for click in clicks_for(fault, 16) {
+  job = each(sample_jobs())
+  tab = open_job(job)
+  var onlooker = Onlooker(job)
+  for click in clicks_for(job.fault, 16) {
     make(click, tab)
     onlooker.watch(click)
     expect_bench(tab, onlooker)
@@ -153,7 +153,7 @@ fn view_of(tab: BrowserTab) -> List<Text> {
     lines.push(if is_numbering(line) { "The complaint" } else { line })
   }
 
-  for marks in ["*", ".marker.option", ".marker.chosen", ".marker.suspect", ".target"] {
+  for marks in ["*", ".marker.option", ".marker.chosen", ".marker.suspect", ".bridge", ".target"] {
     lines.push("{marks}: {tab.count(css(marks))}")
   }
 
@@ -174,14 +174,16 @@ fn click_in_both(one: BrowserTab, other: BrowserTab, targets: [Str]) {
 
 test "two faults that have given the same readings show the same page, hints and choices" {
   set_time_limit(120s)
-  fault = each(faults.Level.basic.suspects())
-  var onlooker = Onlooker(fault)
+  job = each(sample_jobs())
+  fault = job.fault
+  var onlooker = Onlooker(job)
   at = onlooker.suspects.find(fault) else panic("the fault was crossed off")
   twin = onlooker.suspects[(at + 1) % onlooker.suspects.size]
   if twin == fault { return }  // Its complaint is like no other.
 
-  var twins = [onlooker, Onlooker(twin)]
-  (one, other) = (open_trailer_with(fault), open_trailer_with(twin, browser: "other"))
+  twins_job = Job { ..job, fault: twin }
+  var twins = [onlooker, Onlooker(twins_job)]
+  (one, other) = (open_job(job), open_job(twins_job, browser: "other"))
   expect view_of(one) == view_of(other)
   for click in clicks_for(fault, 10) {
     var next = copy twins

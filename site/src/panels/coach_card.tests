@@ -1,10 +1,11 @@
 import json
 import test_tabs { BrowserTab, css, open_tab }
-import ../circuit/faults { Fault }
+import ../circuit/faults { Fault, Level }
 import ../circuit/wiring { Connector, Point, Switch }
-import ../page_helpers { display, open_trailer_with, probes, skip_trailers }
+import ../page_helpers { display, open_job, open_trailer_with, probes, skip_trailers, slot_of }
 import ../rules/course { Course }
 import ../rules/hunt { Hunt }
+import ../rules/jobs { Job }
 import ../wording
 
 with test_tabs
@@ -24,7 +25,13 @@ fn ask(tab: BrowserTab) {
 fn words(tab: BrowserTab) -> Text { tab.texts(css(".suggestion li")).join(" ") }
 
 fn saved_hunt(tab: BrowserTab) -> Hunt {
-  json.decode<Course>(tab.stored(:local, "course") else `{}`).current_hunt()
+  level = if tab.attribute("Basic", "aria-pressed") == "true" {
+    Level.basic
+  } else {
+    Level.advanced
+  }
+
+  json.decode<Course>(tab.stored(:local, slot_of(level)) else `{}`).current_hunt()
 }
 
 fn suspects_left(tab: BrowserTab) -> Int { saved_hunt(tab).notebook.suspects.size }
@@ -206,6 +213,20 @@ test "a suggestion doesn't put the ohmmeter across a live switch" {
   expect suspects_left(tab) == 1
 }
 
+// Seven of the suspects are on the right turn's own wire, and all the lamps share the other six.
+test "a suggestion may be to try another switch, and lists what the lamps would show" {
+  tab = open_job(jobs.advanced(:broken(:green_pin), :right_turn))
+  tab.click("Right turn switch")
+  ask(tab)
+  expect words(tab) == "Turn the right turn switch and the tail switch on. Watch the lamps."
+  expect tab.texts(css(".branches li")) == [
+    "Right turn, right tail and left tail dead would fit 6 of them.",
+    "Right turn dead would fit 7 of them.",
+  ]
+  tab.click("Do it for me")
+  expect tab.texts(css(".notebook .outcome")) == ["Right turn dead"] and suspects_left(tab) == 7
+}
+
 type Fiddle =
   | flip(Switch)
   | toggle(Connector)
@@ -238,28 +259,30 @@ fn is_about(shown: Str, listed: Str) -> Bool {
 }
 
 test "on any bench, a suggestion's words lead to an outcome that it lists, and narrow the search" (
-  fault: Fault,
+  level: Level,
+  pick: u8,
   before_asking: Fiddles,
   after_asking: Fiddles,
 ) {
   set_time_limit(120s)
-  expect_good_advice(fault, before_asking, after_asking)
+  choices = jobs.of_level(level)
+  expect_good_advice(choices[pick % choices.size], before_asking, after_asking)
 }
 
 test "the words hold good on benches where they've gone wrong before" {
   set_time_limit(120s)
-  expect_good_advice(:broken(:positive_cable), [], [:toggle(:trailer)])
-  expect_good_advice(:corroded(:negative_cable), [], [:move_black(:right_lug)])
+  expect_good_advice(jobs.basic(:broken(:positive_cable)), [], [:toggle(:trailer)])
+  expect_good_advice(jobs.basic(:corroded(:negative_cable)), [], [:move_black(:right_lug)])
   expect_good_advice(
-    :shorted(:left_brown_pigtail),
+    jobs.basic(:shorted(:left_brown_pigtail)),
     [:flip(:tail)],
     [:toggle(:trailer), :replace_fuse],
   )
 }
 
 // Follows one suggestion after another by hand, until the fault is found.
-fn expect_good_advice(fault: Fault, before_asking: [Fiddle], after_asking: [Fiddle]) {
-  tab = open_trailer_with(fault)
+fn expect_good_advice(job: Job, before_asking: [Fiddle], after_asking: [Fiddle]) {
+  tab = open_job(job)
   fiddle(tab, before_asking)
   while suspects_left(tab) > 1 {
     suspects = suspects_left(tab)
@@ -278,10 +301,10 @@ fn expect_good_advice(fault: Fault, before_asking: [Fiddle], after_asking: [Fidd
 }
 
 test "\"Do it for me\" leaves the bench, the meter and the notebook as following the words does" {
-  fault = each(Fault.broken(:yellow_rear), :corroded(:left_bolt), :shorted(:right_brown_pigtail))
+  job = jobs.numbered(each(Level.all), each(1..=3))
   pulled = each(Connector.all)
   then = each(Fiddle.flip(:tail), :toggle(:trailer), :toggle(:left_lamp), :replace_fuse)
-  (by_hand, helped) = (open_trailer_with(fault), open_trailer_with(fault, browser: "other"))
+  (by_hand, helped) = (open_job(job), open_job(job, browser: "other"))
   for tab in [by_hand, helped] {
     fiddle(tab, [:toggle(pulled)])
     ask(tab)
