@@ -1,5 +1,5 @@
 #!/bin/sh
-# Compares every reading that can be taken with the model's, which is 14.8 million of them. That
+# Compares every reading that can be taken with the model's, which is 23 million of them. That
 # takes a minute or two, so the gate leaves it out. Run it after a change to site/src/circuit.
 #
 # It works on a copy, since `stet test` runs every test that's in the project.

@@ -1,7 +1,7 @@
 #!/usr/bin/env python3
 """Checks that until the answer, the built page's markup depends only on the readings.
 
-It takes one tour of the page with each trailer of a round, in Chromium. Whenever two trailers have
+It takes one tour of the page with each of many trailers, in Chromium. Whenever two trailers have
 shown the same switches, lamps, fuse and meter readings so far, their whole documents have to be the
 same, apart from the trailer's number. A page test can only ask for the attributes that it knows of,
 so it would miss a new class, style or tooltip that gave the fault away.
@@ -15,7 +15,8 @@ from concurrent.futures import ThreadPoolExecutor
 
 from chromium import open_browser, serve_site
 
-ROUND_SIZES = {"basic": 50, "advanced": 111}
+# All 111 of Advanced take too long for the gate, so slow/every_markup.sh asks for those.
+TRAILER_COUNTS = {"basic": 50, "advanced": int(sys.argv[1]) if sys.argv[1:] else 36}
 BROWSER_COUNT = 3
 
 # These are the controls to click, in order. One that isn't on the page is passed over.
@@ -121,7 +122,7 @@ def compare(level, tours):
 
 def main():
     address = serve_site()
-    for level, size in ROUND_SIZES.items():
+    for level, size in TRAILER_COUNTS.items():
         shares = [range(first + 1, size + 1, BROWSER_COUNT) for first in range(BROWSER_COUNT)]
         with ThreadPoolExecutor() as pool:
             compare(level, sum(pool.map(functools.partial(take_tours, address, level), shares), []))
