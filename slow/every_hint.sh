@@ -15,9 +15,8 @@ cat >> rules/coach.tests <<'END'
 
 test "in full, every list of Advanced suspects has a hint" {
   set_time_limit(20m)
-  for suspects in subsets_of(each(groups_by_complaint(:advanced)), 1) {
-    expect_true_branches(suspects)
-  }
+  (group, arrival) = each(groups_by_complaint(:advanced))
+  for suspects in subsets_of(group, 1) { expect_true_branches(suspects, arrival) }
 }
 END
 cat >> rules/steps.tests <<'END'

@@ -30,8 +30,10 @@ test "following the hints finds every Basic fault within three checks, and Advan
 }
 
 // The complaint is always the first reading, so any list of suspects is part of one of these.
-fn groups_by_complaint(level: Level) -> List<List<Fault>> {
-  Set.of(jobs.of_level(level).map(job => Hunt(job).notebook.suspects)).map(group => group)
+// Each comes with the bench that its trailers arrive on.
+fn groups_by_complaint(level: Level) -> List<(List<Fault>, Setup)> {
+  groups = Set.of(jobs.of_level(level).map(job => (Hunt(job).notebook.suspects, job.arrival)))
+  groups.map(group => group)
 }
 
 // Every `stride`th way to choose two or more of the group, beginning with the whole of it.
@@ -51,26 +53,26 @@ fn subsets_of(group: [Fault], stride: Int) -> List<List<Fault>> {
 
 test "every list of two or more Basic suspects has a hint, whose branches foretell what's left" {
   set_time_limit(120s)
-  for group in groups_by_complaint(:basic) {
-    for suspects in subsets_of(group, 1) { expect_true_branches(suspects) }
+  for (group, arrival) in groups_by_complaint(:basic) {
+    for suspects in subsets_of(group, 1) { expect_true_branches(suspects, arrival) }
   }
 }
 
 // A group of 13 has over 8,000 lists, so this takes a sample. slow/every_hint.sh has them all.
 test "lists of Advanced suspects have such hints too, as does every pair" {
   set_time_limit(120s)
-  group = each(groups_by_complaint(:advanced))
+  (group, arrival) = each(groups_by_complaint(:advanced))
   for suspects in subsets_of(group, if group.size > 6 { 199 } else { 1 }) {
-    expect_true_branches(suspects)
+    expect_true_branches(suspects, arrival)
   }
 
   for i, one in group {
-    for other in group[..i] { expect_true_branches([other, one]) }
+    for other in group[..i] { expect_true_branches([other, one], arrival) }
   }
 }
 
-fn expect_true_branches(suspects: [Fault]) {
-  hint = best_hint(suspects, all_on) else panic("there's no hint")
+fn expect_true_branches(suspects: [Fault], bench: Setup) {
+  hint = best_hint(suspects, bench) else panic("there's no hint")
   foretold = branches(hint.check, suspects)
   for truth in suspects {
     shown = outcome_of(truth, hint.check)
@@ -83,7 +85,7 @@ fn expect_true_branches(suspects: [Fault]) {
 test "on every bench, each Basic complaint gets the hint that it always has" {
   set_time_limit(120s)
   var lines = List<Text>()
-  for group in groups_by_complaint(:basic) {
+  for (group, _) in groups_by_complaint(:basic) {
     for bench in every_setup() {
       check = best_hint(group, bench)?.check else continue
       mode = if check.method is :meter(dial, _, _) { dial.name } else { "" }
