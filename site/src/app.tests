@@ -1,5 +1,5 @@
 import test_tabs { BrowserTab, css, open_blank_tab, open_tab, wait }
-import ./page_helpers { answer, display, lamps, probes, skip_trailers }
+import ./page_helpers { answer, display, lamps, par_line, probes, skip_trailers }
 
 with test_tabs
 
@@ -180,6 +180,7 @@ test "an early save opens with the same notebook, bench and logbook" {
   tab.reload()
   expect tab.attribute("Basic", "aria-pressed") == "true"
   expect tab.is_visible("Trailer 3 · The complaint") and tab.is_visible("Blown!")
+  expect par_line(tab) == ["Par: 3 checks"]
   expect tab.texts(css(".notebook li"))
     == ["1 0.1 Ω Junction, brown → Frame All switches on, trailer unplugged, fuse blown"]
   expect tab.texts(css("[aria-label$='connector'] text")) == ["Plug in", "Unplug", "Unplug"]

@@ -88,6 +88,9 @@ pub fn open_advanced(trailer_number: Int) -> BrowserTab {
 // The notebook's outcomes, newest first.
 pub fn outcomes(tab: BrowserTab) -> List<Text> { tab.texts(css(".notebook .outcome")) }
 
+// The par that's shown, and then how he did against it, if that's said.
+pub fn par_line(tab: BrowserTab) -> List<Text> { tab.texts(css(".par span")) }
+
 // The suspects that a hint marks. It's hidden again afterward.
 pub fn suspects(tab: BrowserTab) -> List<Text> {
   tab.click("Hint")

@@ -7,7 +7,7 @@ import ./circuit/model { Model }
 import ./circuit/readings { Check, Method, Mode, Outcome, Reading, agree }
 import ./circuit/setup { Setup }
 import ./circuit/wiring { Bulb, Connector, Point, Switch }
-import ./page_helpers { display, lamps, marked, open_job, sample_jobs }
+import ./page_helpers { display, lamps, marked, open_job, par_line, sample_jobs }
 import ./rules/jobs { Job }
 import ./wording
 
@@ -128,11 +128,13 @@ test "with any fault, the bench, the notebook and the suspects follow just what 
   job = each(sample_jobs())
   tab = open_job(job)
   var onlooker = Onlooker(job)
+  par = par_line(tab)
   for click in clicks_for(job.fault, 16) {
     make(click, tab)
     onlooker.watch(click)
     expect_bench(tab, onlooker)
     expect_notebook(tab, onlooker.notes)
+    expect par_line(tab) == par
   }
 
   // Neither a reload nor asking for help takes a reading. A reload does put the probes away.
@@ -143,6 +145,7 @@ test "with any fault, the bench, the notebook and the suspects follow just what 
   expect marked(tab, "suspect") == onlooker.suspects.map(suspect => suspect.label())
   expect_bench(tab, onlooker)
   expect_notebook(tab, onlooker.notes)
+  expect par_line(tab) == par
 }
 
 // All the words and controls, and the marks on the diagram. Only the trailer's number may differ

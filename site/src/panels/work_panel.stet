@@ -6,11 +6,13 @@ import ../state/game
 import ../wording
 import ./coach_card { CoachCard }
 import ./entry_line { EntryLine }
+import ./par_line { ParLine }
 
 pub view WorkPanel(notebook: Notebook) {
   <hgroup>
     <p class="eyebrow">"Trailer {game.trailer_number} · The complaint"</p>
     <h2 tabindex="-1" autofocus>{wording.reading_text(notebook.complaint())}</h2>
+    <ParLine notebook={notebook}/>
     <p>
       if notebook.level == :basic {
         "That's with every switch on. One break, short or corroded ground is to blame. "

@@ -1,0 +1,33 @@
+import ../circuit/faults { Level }
+import ../circuit/readings { Reading }
+import ./hunt { Hunt }
+import ./jobs { Job }
+
+// Takes each suggestion's steps one at a time, as the trainee does, until the fault is proved.
+fn checks_by_following(job: Job) -> Int {
+  var current = Hunt(job)
+  while current.hint() is some(hint) {
+    for step in current.steps_for(hint) { current.play(:arrange(step.applied_to(current.setup))) }
+    if hint.check.method is :meter(mode, red, black) { current.play(:measure(mode, red, black)) }
+  }
+
+  current.play(:accuse(job.fault))
+  expect current.ending()?.verdict == :proved
+  current.notebook.checks().size
+}
+
+// If this fails after a change to the coach or the circuit, then halving no longer gives the
+// coach's count. Mend `of`, and not the test.
+test "for every job, par is the most checks that the suggestions take after its complaint" {
+  set_time_limit(120s)
+  var counts = Map<Reading, List<Int>>()
+  every_job = jobs.of_level(each(Level.all))
+  for job in every_job {
+    counts.get_or_insert(Hunt(job).notebook.complaint(), []).push(checks_by_following(job))
+  }
+
+  for job in every_job {
+    notebook = Hunt(job).notebook
+    expect counts.get(notebook.complaint())?.max() == of(notebook)
+  }
+}
