@@ -2,6 +2,7 @@
 import ../circuit/faults { Fault }
 import ../rules/hunt { Ending, Verdict }
 import ../rules/notebook { Notebook }
+import ./par_line { ParLine }
 
 pub view VerdictCard(ending: Ending, notebook: Notebook, coached: Notebook) {
   checks = notebook.checks()
@@ -10,6 +11,7 @@ pub view VerdictCard(ending: Ending, notebook: Notebook, coached: Notebook) {
     <p class="eyebrow verdict {tone(ending.verdict)}">{headline(ending.verdict)}</p>
     <h2 tabindex="-1" autofocus>{ending.fault.label()}</h2>
     <p class="explanation">{explanation(ending.verdict, notebook)}</p>
+    <ParLine notebook={notebook} verdict={ending.verdict}/>
   </hgroup>
   <dl class="tally">
     <div><dt>"You made"</dt><dd>{checks.size.with_noun("check", "checks")}</dd></div>

@@ -1,5 +1,6 @@
 // The number of checks to aim for. It goes by the complaint alone: the coach finds some suspects
 // sooner than others, so his count for the true fault would be a clue.
+import ./hunt { Verdict }
 import ./notebook { Notebook }
 
 // Par is the most checks that following the coach takes, with any suspect that fits the complaint.
@@ -9,3 +10,14 @@ pub fn of(notebook: Notebook) -> Int { halvings(notebook.entries[0].left.size) }
 
 // How often that many suspects have to be halved, keeping the larger half, to leave one.
 fn halvings(suspects: Size) -> Int { (suspects - 1).bit_width() }
+
+// How a finished hunt compares with par.
+pub type Standing = under(checks: Int) | on_par | over(checks: Int)
+
+// Only a fault that's found and proved has one, since an early guess shouldn't beat par.
+pub fn standing(notebook: Notebook, verdict: Verdict) -> Standing? {
+  if verdict != :proved { return none }
+  extra = notebook.checks().size - of(notebook)
+  if extra == 0 { return :on_par }
+  if extra < 0 { :under(-extra) } else { :over(extra) }
+}
