@@ -13,6 +13,11 @@ pub view FieldGuide() {
       "lamps counts only if it tells you something. Readings within half a volt or one ohm of each "
       "other are taken to be the same."
     </Topic>
+    <Topic title="Par">
+      "Par is the most checks that it takes to prove a fault with this complaint, if you follow the "
+      "coach's suggestions from the start. Find and prove the fault, and the replay says whether you "
+      "were under, on or over par."
+    </Topic>
     <Topic title="A dead bulb: look for a break">
       "Leave the power on, with black on Battery −. You'll read about 12 V all the way up to the "
       "break, and almost nothing after it. Start in the middle, and each reading halves the search."

@@ -147,3 +147,10 @@ test "a replay that was saved before there was a par gets one" {
   tab.reload()
   expect ending(tab) == ["Found and proved", "Par: 3 checks", "1 under par"]
 }
+
+test "the field guide explains par" {
+  tab = open_basic(1)
+  tab.click("Field guide")
+  expect tab.texts(css(".guide h3")).has("Par")
+  expect tab.has_text(css(".guide"), "Par is the most checks that it takes to prove a fault")
+}
