@@ -5,6 +5,7 @@ import ../circuit/readings { Check }
 import ./hunt { Ending, Hunt, Move }
 import ./jobs { Job }
 import ./notebook { Notebook }
+import ./par
 
 // What's kept of a hunt once it's over.
 pub data Score { ending: Ending, checks: Int, useful_checks: Int }
@@ -22,6 +23,9 @@ pub fn Course.current_hunt(self) -> Hunt {
   claim if leave_fuse_blown(@moves) { not result.has_fuse_to_lose() }
   claim comes_from(@moves, result.notebook)
   claim result.hides(@job().fault) and result.notebook.level == @job().level
+
+  // Whatever the moves are, the trailer has the par that it arrived with.
+  claim par.of(result.notebook) == par.of(Hunt(@job()).notebook)
 
   // The page gets each hunt from here, so this is what carries Hunt.play's claims over to it.
   claim identical(some(result), @hunt_after(@moves.size))
