@@ -1,5 +1,29 @@
 # Reviews
 
+## 2027-01-08, of 28f1cdc: one bug, in zooming on a phone
+
+I looked where the review below didn't, with the release build in Chromium. Touch was emulated.
+
+- **Following the suggestions' words on the page,** with all 161 jobs: by mouse, by keyboard, and with a finger 24 px wide. I set the dial before placing red. Every fault was proved, and none over par.
+- **The replay of all 161 jobs,** his checks and the coach's, 1,600 steps in all. Each suspect's meter reading and the current's dots agreed with a solver of my own. The markers, and the check that's blamed for a wrong answer, agreed with the list of suspects. The field guide's figures for breaks, corrosion and touching wires fit that solver too.
+- **Saves made by five earlier versions,** 60 hunts and their replays. All came back the same, with a par. A tab left open from before Advanced says that it can't save, and harms nothing.
+- **Also:** the Back button, the meter's keys wherever the focus is, dragging a probe in windows from 400 to 3,440 px wide, tablets and phones held sideways, sorting the logbook, and a processor slowed six times (under 2 s for a suggestion or a replay).
+
+### Bug: a pinch doesn't zoom if a finger lands on a control, and can cost a check
+
+- **Input:** Basic trailer 2, on a touch screen of 390 × 844. Put one finger on the Frame test point and another on the bare diagram, and spread them.
+- **Right answer:** the diagram zooms, as it does when both fingers miss every control, and no reading is taken. A test point is 5 px wide there, so he needs to zoom, and the points are just what he pinches on.
+- **What it did:** nothing. It's the same with a finger on a switch or a connector. Of 50 pinches at random places on the diagram, 32 had a finger on a control, and none of those zoomed. The other 18 all did. Once it's zoomed in, a drag that starts on a test point doesn't pan it either. The + button works.
+- **With a finger on the red probe, it takes a reading.** Tap Frame. Put one finger on the probe's handle and one to its left, and spread them until the first has gone 55 px right and 16 px down. Nothing zooms, and the notebook gains check 2, "5.69 V, Left ground lug → Battery −", which counts against par.
+
+### For the owner to decide
+
+The questions in the review below still stand. These are new:
+
+1. **Should a click on the black probe pick it up?** On Basic trailer 6, click its handle and then Tongue. The red probe goes there, and 7.80 V is check 1. That happens even if he pressed the meter's Black button before the handle.
+2. **Should a zoomed diagram follow the keyboard?** On Basic trailer 1, zoom in once and Tab to Battery +. It stays out of sight, and Enter takes a reading there.
+3. **Does high contrast matter?** With a light forced-colors theme, the white ground wires are almost invisible, and the meter's chosen buttons are black on dark brown.
+
 ## 2027-01-08, of 8599817: no bug found
 
 What I tried:
