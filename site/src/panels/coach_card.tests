@@ -2,7 +2,10 @@ import json
 import test_tabs { BrowserTab, css, open_tab }
 import ../circuit/faults { Fault, Level }
 import ../circuit/wiring { Connector, Point, Switch }
-import ../page_helpers { display, open_job, open_trailer_with, probes, skip_trailers, slot_of }
+import ../page_helpers {
+  answer, display, open_advanced, open_job, open_trailer_with, outcomes, par_line, probes,
+  skip_trailers, slot_of,
+}
 import ../rules/course { Course }
 import ../rules/hunt { Hunt }
 import ../rules/jobs { Job }
@@ -202,6 +205,40 @@ test "the black probe is moved before the red one touches down and takes the rea
   expect tab.texts(css(".notebook .outcome")) == ["12.51 V"]
 }
 
+test "a suggestion says to turn the dial, after the bench's steps and before the black probe" {
+  tab = open_advanced(2)
+  ask(tab)
+  expect tab.texts(css(".suggestion li")) == [
+    "Turn the tail switch off.",
+    "Unplug the left lamp.",
+    "Turn the dial to ohms.",
+    "Move the black probe to Junction, yellow.",
+    "Read ohms with red on Junction, brown and black on Junction, yellow.",
+  ]
+  for target in ["Tail switch", "Left lamp connector", "Ohms"] { tab.click(target) }
+  tab.right_click("Junction, yellow")
+  tab.click("Junction, brown")
+  expect outcomes(tab) == ["OL"]
+  answer(tab, "Wires touching", "Left pigtails touching")
+  expect tab.is_visible("Found and proved") and par_line(tab)[1] == "On par"
+}
+
+test "the dial's step shows only while the dial is wrong" {
+  check = "Read volts with red on Left ground lug and black on Battery −."
+  tab = open_trailer(2, [])
+  ask(tab)
+  listed = tab.texts(css(".branches li"))
+  expect words(tab) == check
+  tab.click("Ohms")
+  expect words(tab) == "Turn the dial to volts. {check}"
+  expect tab.texts(css(".branches li")) == listed
+  tab.click("Volts")
+  expect words(tab) == check
+  tab.click("Ohms")
+  tab.click("Do it for me")
+  expect outcomes(tab) == ["5.69 V"]
+}
+
 // The switch feed is live with every switch off, so an ohmmeter is no use across a switch.
 test "a suggestion doesn't put the ohmmeter across a live switch" {
   tab = open_trailer_with(:broken(:right_switch))
@@ -218,7 +255,11 @@ test "a suggestion may be to try another switch, and lists what the lamps would 
   tab = open_job(jobs.advanced(:broken(:green_pin), :right_turn))
   tab.click("Right turn switch")
   ask(tab)
-  expect words(tab) == "Turn the right turn switch and the tail switch on. Watch the lamps."
+  for dial in ["Ohms", "Volts"] {
+    tab.click(dial)
+    expect words(tab) == "Turn the right turn switch and the tail switch on. Watch the lamps."
+  }
+
   expect tab.texts(css(".branches li")) == [
     "Right turn, right tail and left tail dead would fit 6 of them.",
     "Right turn dead would fit 7 of them.",
