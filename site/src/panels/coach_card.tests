@@ -42,8 +42,11 @@ fn suspects_left(tab: BrowserTab) -> Int { saved_hunt(tab).notebook.suspects.siz
 fn is_fuse_good(tab: BrowserTab) -> Bool { tab.is_visible("10 A fuse") }
 
 // Does just what the suggestion says, in its order, and knows nothing else about the check.
+// That always costs one check.
 fn follow_by_hand(tab: BrowserTab) {
+  checks = outcomes(tab).size
   for sentence in tab.texts(css(".suggestion li")) { obey(tab, sentence.cut('.').0) }
+  expect outcomes(tab).size == checks + 1
 }
 
 fn obey(tab: BrowserTab, sentence: Str) {
@@ -51,6 +54,11 @@ fn obey(tab: BrowserTab, sentence: Str) {
   connectors = Connector.all.map(connector => Text(connector.label))
   verb = sentence.cut(' ').0
   match verb {
+    "Turn" if sentence.contains("the dial") => {
+      dial = if after(sentence, "the dial to ") == "ohms" { "Ohms" } else { "Volts" }
+      expect tab.attribute(dial, "aria-pressed") == "false"
+      tab.click(dial)
+    }
     "Turn" => {
       names = if sentence.contains("all the") { switches } else { named_in(sentence, switches) }
       for name in names { work(tab, "{name} switch", sentence.ends_with(" on")) }
@@ -65,11 +73,13 @@ fn obey(tab: BrowserTab, sentence: Str) {
     "Move" => tab.right_click(after(sentence, "the black probe to "))
     "Read" => {
       (red, black) = after(sentence, " with red on ").cut_text(" and black on ")
-      tab.click(if sentence.starts_with("Read ohms") { "Ohms" } else { "Volts" })
+      if tab.attribute(css(".lead-red"), "aria-pressed") == "false" { tab.click(css(".lead-red")) }
       tab.click(red)
 
-      // That took the reading, so it's too late to move the black probe.
-      expect probes(tab)[1] == black
+      // That took the reading, so it's too late to turn the dial or to move the black probe.
+      dial = if sentence.starts_with("Read ohms") { "Ohms" } else { "Volts" }
+      expect tab.attribute(dial, "aria-pressed") == "true"
+      expect probes(tab) == [red, black else panic("the sentence isn't understood")]
     }
     "Watch" => {}
     else => panic("the sentence isn't understood")
@@ -275,6 +285,7 @@ type Fiddle =
   | move_black(Point)
   | touch_red(Point)
   | choose_ohms
+  | pick_up_black
 
 // Seven clicks are enough to get any setup.
 type Fiddles = List<Fiddle> where it.size <= 7
@@ -288,6 +299,7 @@ fn fiddle(tab: BrowserTab, fiddles: [Fiddle]) {
       :move_black(point) => tab.right_click(point.label)
       :touch_red(point) => tab.click(point.label)
       :choose_ohms => tab.click("Ohms")
+      :pick_up_black => tab.click(css(".lead-black"))
     }
   }
 }
@@ -308,6 +320,19 @@ test "on any bench, a suggestion's words lead to an outcome that it lists, and n
   set_time_limit(120s)
   choices = jobs.of_level(level)
   expect_good_advice(choices[pick % choices.size], before_asking, after_asking)
+}
+
+// Basic's second trailer starts with a reading of volts, and Advanced's with one of ohms.
+test "however the meter is set, a suggestion's words cost one check" {
+  tab = open_job(jobs.numbered(each(Level.all), 2))
+  ask(tab)
+  for one in [Fiddle.move_black(:frame), :choose_ohms, :pick_up_black] {
+    if each(false, true) { fiddle(tab, [one]) }
+  }
+
+  suspects = suspects_left(tab)
+  follow_by_hand(tab)
+  expect suspects_left(tab) < suspects
 }
 
 test "the words hold good on benches where they've gone wrong before" {
