@@ -37,6 +37,7 @@ test "a suggested check holds still until it's been made" {
   tab.right_click("Frame")
   expect tab.texts(css(".suggestion li")) == [
     "Turn the left turn switch on.",
+    "Turn the dial to volts.",
     "Move the black probe to Battery −.",
     "Read volts with red on Junction, yellow and black on Battery −.",
   ]
@@ -139,6 +140,7 @@ test "a hint that needs a new fuse says so, and doesn't blow it" {
   expect tab.texts(css(".suggestion li")) == [
     "Turn all the switches off.",
     "Replace the fuse.",
+    "Turn the dial to ohms.",
     "Move the black probe to Frame.",
     "Read ohms with red on Junction, brown and black on Frame.",
   ]

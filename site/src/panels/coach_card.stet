@@ -35,9 +35,12 @@ pub view CoachCard(suspects: [Fault]) {
 view Suggestion(hint: Hint, suspects: [Fault]) {
   <ol class="suggestion">
     for sentence in wording.step_sentences(game.current.steps_for(hint)) { <li>{sentence}</li> }
-    // The meter reads as soon as the red probe touches down, so black has to be there first.
-    if hint.check.method is :meter(_, _, black) and meter.hookup.black != black {
-      <li>"Move the black probe to " <b>{black.label}</b> "."</li>
+    // The meter reads as soon as the red probe touches down, so the rest of it is set first.
+    if hint.check.method is :meter(mode, _, black) {
+      if meter.hookup.mode != mode { <li>"Turn the dial to {mode.name}."</li> }
+      if meter.hookup.black != black {
+        <li>"Move the black probe to " <b>{black.label}</b> "."</li>
+      }
     }
     <li>
       match hint.check.method {
