@@ -1,5 +1,6 @@
 import test_tabs { css, open_tab }
-import ./page_helpers { answer, display, marked, skip_trailers }
+import ./page_helpers { answer, display, marked, open_job, outcomes, skip_trailers, suspects }
+import ./rules/jobs
 
 with test_tabs
 
@@ -146,4 +147,26 @@ test "a hint that needs a new fuse says so, and doesn't blow it" {
   ]
   tab.click("Do it for me")
   expect tab.is_visible("10 A fuse") and display(tab) == "0.1 Ω"
+}
+
+// The left turn's current lifts the frame a little, and some of it strays through the tail bulbs.
+test "the ohmmeter shows LIVE for a tiny voltage, and keeps every suspect that has one" {
+  tab = open_job(jobs.numbered(:basic, each(3, 15)))
+  for target in ["Right turn switch", "Tail switch", "Replace the blown fuse", "Ohms"] {
+    tab.click(target)
+  }
+
+  before = suspects(tab)
+  expect before.size == 5
+  tab.right_click("Junction, brown")
+  tab.click("Left tail bulb contact")
+  expect display(tab) == "LIVE" and suspects(tab) == before
+}
+
+test "the ohmmeter reads between two live points that balance exactly" {
+  tab = open_job(jobs.numbered(:basic, 6))
+  tab.click("Ohms")
+  tab.right_click("Junction, yellow")
+  tab.click("Junction, green")
+  expect outcomes(tab) == ["0.1 Ω"] and suspects(tab).size == 4
 }
