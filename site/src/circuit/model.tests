@@ -3,6 +3,7 @@
 //
 // The real one solves equations for the points' voltages. This one solves none. It keeps the
 // resistance between every two points up to date while it solders in one piece after another.
+import big { Integer }
 import ./faults { Fault, Ground, Pair, Run }
 import ./readings { Glow, Method, Outcome }
 import ./setup { Setup }
@@ -173,30 +174,92 @@ fn Mesh.solder(edit self, from: Point, to: Point, ohms: F64) {
   }
 }
 
+// A piece, the fuse, a chafed place or the battery's own resistance.
+data Joint { from: Point, to: Point, ohms: F64 }
+
+// Each point's voltage, times some factor that they share, or none if it's floating. These are whole
+// numbers with nothing rounded, so two are equal just when there's no voltage between their points.
+//
+// The joints that close no loop make a tree, whose sums of milliohms are exact. Thévenin's theorem
+// then adds the others one at a time, and multiplies through where it would divide.
+fn exact_levels(joints: [Joint]) -> List<Integer?> {
+  var tree = Mesh(), closers = List<Joint>()
+  for joint in joints {
+    if tree.joins(joint.from, joint.to) {
+      closers.push(joint)
+    } else {
+      tree.solder(joint.from, joint.to, (joint.ohms * 1000.0).round())
+    }
+  }
+
+  closers.retain(joint => tree.joins(joint.from, :battery_minus))
+  island = tree.island_of(:battery_minus)
+  loops = closers.map(joint => (joint.from, joint.to))
+
+  // A row is a place to measure across, and a column is a place to drive a current through.
+  drives = loops + [(Point.battery_plus, Point.battery_minus)]
+  gauges = loops + island.map(point => (point, Point.battery_minus))
+  var rows = gauges.map(((high, low)) => {
+    drives.map(((from, to)) => whole_number(tree.volts_per_amp(from, to, high, low)))
+  })
+
+  for at, joint in closers { rows[at][at] = rows[at][at].add(whole_number(joint.ohms * 1000.0)) }
+  for at in 0..closers.size {
+    for row in at + 1..rows.size {
+      for column in at + 1..drives.size {
+        rows[row][column] = rows[row][column].mul(rows[at][at]).sub(rows[row][at].mul(rows[at][column]))
+      }
+    }
+  }
+
+  Point.all.map(point => island.find(point).map(at => rows[loops.size + at][loops.size]))
+}
+
+fn whole_number(value: F64) -> Integer {
+  if (value - value.round()).abs() > 0.000001 { panic("a resistance isn't in whole milliohms") }
+  Integer.from_float(value.round()) else panic("that's no number")
+}
+
 // `load` is all but the battery, and `whole` has the battery's own resistance too.
-pub type Model { pieces: List<Piece>, load: Mesh, whole: Mesh, battery_amps: F64 }
+pub type Model {
+  pieces: List<Piece>,
+  load: Mesh,
+  whole: Mesh,
+  battery_amps: F64,
+  levels: List<Integer?>,
+}
 
 // With no fault, it's a sound trailer.
 pub fn Model.new(fault: Fault?, setup: Setup) -> Model {
   pieces = pieces_of(fault, setup)
-  var load = Mesh()
-  if not setup.is_fuse_blown { load.solder(:fuse_in, :fuse_out, 0.01) }
-  for piece in pieces { load.solder(piece.from, piece.to, piece.ohms) }
-  if fault is some(:shorted(run)) { load.solder(chafed_point(run), :frame, 0.1) }
-  if fault is some(:touching(pair)) {
-    (one, other) = touching_points(pair)
-    load.solder(one, other, 0.1)
+  var joints = List<Joint>()
+  if not setup.is_fuse_blown { joints.push(Joint { from: :fuse_in, to: :fuse_out, ohms: 0.01 }) }
+  for piece in pieces { joints.push(Joint { from: piece.from, to: piece.to, ohms: piece.ohms }) }
+  if fault is some(:shorted(run)) {
+    joints.push(Joint { from: chafed_point(run), to: :frame, ohms: 0.1 })
   }
 
+  if fault is some(:touching(pair)) {
+    (from, to) = touching_points(pair)
+    joints.push(Joint { from, to, ohms: 0.1 })
+  }
+
+  var load = Mesh()
+  for joint in joints { load.solder(joint.from, joint.to, joint.ohms) }
+  battery = Joint { from: :battery_plus, to: :battery_minus, ohms: 0.01 }
   var whole = copy load
-  whole.solder(:battery_plus, :battery_minus, 0.01)
+  whole.solder(battery.from, battery.to, battery.ohms)
   battery_amps = if load.joins(:battery_plus, :battery_minus) {
     12.6 / (0.01 + load.ohms(:battery_plus, :battery_minus))
   } else {
     0.0
   }
 
-  Model { pieces, load, whole, battery_amps }
+  Model { pieces, load, whole, battery_amps, levels: exact_levels(joints + [battery]) }
+}
+
+pub fn Model.has_voltage(self, a: Point, b: Point) -> Bool {
+  @levels[Int(a)] is some(one) and @levels[Int(b)] is some(other) and one != other
 }
 
 pub fn Model.volts_between(self, high: Point, low: Point) -> F64 {
@@ -225,7 +288,7 @@ pub fn Model.shows(self, method: Method) -> Outcome {
     }
     :meter(:volts, red, black) => :centivolts(digits(@volts_between(red, black) * 100.0))
     :meter(:ohms, red, black) => {
-      if @volts_between(red, black).abs() >= 0.000001 { return :powered }
+      if @has_voltage(red, black) { return :powered }
       if @whole.joins(red, black) {
         :deciohms(digits(@whole.ohms(red, black) * 10.0))
       } else {

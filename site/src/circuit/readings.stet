@@ -123,8 +123,12 @@ fn glow_of(trailer: Trailer, bulb: Bulb) -> Glow {
   }
 }
 
+fn is_live(trailer: Trailer, red: Point, black: Point) -> Bool {
+  trailer.volts_between(red, black).abs() >= least_live_volts
+}
+
 fn read_ohms(trailer: Trailer, red: Point, black: Point) -> Outcome {
-  if trailer.volts_between(red, black).abs() >= least_live_volts { return :powered }
+  if is_live(trailer, red, black) { return :powered }
   ohms = trailer.ohms_between(red, black) else return :open
   :deciohms(rounded(ohms * 10.0))
 }

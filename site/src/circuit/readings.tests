@@ -85,3 +85,18 @@ test "with any fault and setup, the lamps, the fuse and the meter match the mode
   set_time_limit(120s)
   expect_model_readings(each(faults.all()), 10)
 }
+
+// The model's arithmetic is exact here. If a change to the circuit fails this, look at whether any
+// `least_live_volts` still lies between the solver's errors and the smallest true voltage.
+test "with any fault and setup, two points are live just when there's any voltage between them" {
+  set_time_limit(120s)
+  fault = each(faults.all())
+  for setup in every_setup() {
+    (trailer, twin) = (Trailer(fault, setup), Model(fault, setup))
+    for red in Point.all {
+      for black in Point.all {
+        expect is_live(trailer, red, black) == twin.has_voltage(red, black)
+      }
+    }
+  }
+}
