@@ -12,8 +12,10 @@ const leeway_deciohms = 10
 const least_dim_volts = 1.5
 const least_bright_volts = 10.0
 
-// An ohmmeter sends a small current of its own, so any other voltage spoils its reading.
-const least_live_volts = 0.000001
+// An ohmmeter sends a small current of its own, so any other voltage spoils its reading, however
+// small. The smallest that any trailer has is 1.3e-10 V, and where there's none, the solver's
+// rounding errors come to 2e-11 V at most. readings.tests tries every case.
+const least_live_volts = 5e-11
 
 // This is more than the solver's rounding errors come to, as a fraction of the meter's last digit.
 const hair = 0.0000001

@@ -35,3 +35,18 @@ test "whatever is played, a fuse blows only when too much current goes through i
     }
   }
 }
+
+// An earlier version showed 0.0 Ω for this reading, which left one suspect.
+test "a saved hunt's ohms reading is put right, and a finished trailer keeps its score" {
+  ending = Ending { fault: :shorted(:left_brown_pigtail), verdict: :proved }
+  finished = List.filled(14, Score { ending, checks: 1, useful_checks: 1 })
+  bench = Setup { switches_on: [false, false, true] }
+  course = Course {
+    finished,
+    moves: [:arrange(bench), :measure(:ohms, :left_tail_contact, :junction_tail)],
+  }
+
+  notebook = course.current_hunt().notebook
+  expect notebook.checks().last()?.reading.outcome == :powered and notebook.suspects.size == 5
+  expect course.scores() == finished
+}
