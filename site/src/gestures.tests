@@ -1,0 +1,73 @@
+import test_tabs { BrowserTab, css, open_blank_tab, wait }
+import ./diagram/layout { Spot, spot }
+import ./page_helpers { outcomes, probes, skip_trailers }
+
+with test_tabs
+
+fn open_phone(trailer_number: Int) -> BrowserTab {
+  tab = open_blank_tab()
+  tab.add_touch_screen()
+  tab.resize(390, 844)
+  tab.visit("/")
+  skip_trailers(tab, trailer_number - 1)
+  tab
+}
+
+// Fingers go by pixels from the frame's corner, which holds still while the diagram moves.
+fn middle_of(tab: BrowserTab, target: Str) -> Spot {
+  (box, frame) = (tab.bounding_box(target), tab.bounding_box(css(".floor")))
+  spot(box.x + box.width / 2.0 - frame.x, box.y + box.height / 2.0 - frame.y)
+}
+
+fn put_finger(tab: BrowserTab, finger: Int, at: Spot) {
+  tab.finger_down(css(".floor"), at.x, at.y, finger: finger)
+}
+
+fn slide_finger(tab: BrowserTab, finger: Int, from: Spot, right: F64, down: F64) {
+  tab.finger_move(css(".floor"), from.x + right, from.y + down, finger: finger)
+}
+
+fn scale(tab: BrowserTab) -> F64 {
+  tab.bounding_box(css("#diagram")).width / tab.bounding_box(css(".zoomable-frame")).width
+}
+
+test "a pinch with a finger on a test point, a switch or a connector zooms, and presses nothing" {
+  tab = open_phone(2)
+  control = middle_of(tab, each("Frame", "Tail switch", "Left lamp connector"))
+  bare = spot(control.x, 70)
+  put_finger(tab, 1, control)
+  put_finger(tab, 2, bare)
+  slide_finger(tab, 1, control, 0, 30)
+  slide_finger(tab, 2, bare, 0, -30)
+  for finger in [1, 2] { tab.finger_up(finger: finger) }
+  expect scale(tab) > 1.4 and outcomes(tab) == []
+  for pressed in ["Tail switch", "Left lamp connector"] {
+    expect tab.attribute(pressed, "aria-pressed") == "true"
+  }
+}
+
+test "when it's zoomed in, a drag from a test point pans the diagram, and takes no reading" {
+  tab = open_phone(2)
+  tab.tap("Zoom in")
+  wait(1s)
+  start = middle_of(tab, "Junction, brown")
+  put_finger(tab, 1, start)
+  slide_finger(tab, 1, start, 60, 0)
+  tab.finger_up()
+  expect (middle_of(tab, "Junction, brown").x - start.x - 60.0).abs() < 1.0
+  expect outcomes(tab) == [] and probes(tab) == ["Not touching", "Battery −"]
+}
+
+test "a pinch with a finger on the red probe zooms, and leaves the probe where it is" {
+  tab = open_phone(2)
+  tab.tap("Frame")
+  handle = middle_of(tab, css(".red .body"))
+  beside = spot(handle.x - 80.0, handle.y)
+  put_finger(tab, 1, handle)
+  put_finger(tab, 2, beside)
+  slide_finger(tab, 1, handle, 55, 16)
+  slide_finger(tab, 2, beside, -55, -16)
+  for finger in [1, 2] { tab.finger_up(finger: finger) }
+  expect scale(tab) > 2.0
+  expect probes(tab) == ["Frame", "Battery −"] and outcomes(tab) == ["0.12 V"]
+}
