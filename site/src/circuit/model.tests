@@ -177,8 +177,9 @@ fn Mesh.solder(edit self, from: Point, to: Point, ohms: F64) {
 // A piece, the fuse, a chafed place or the battery's own resistance.
 data Joint { from: Point, to: Point, ohms: F64 }
 
-// Each point's voltage, times some factor that they share, or none if it's floating. These are whole
-// numbers with nothing rounded, so two are equal just when there's no voltage between their points.
+// Each point's voltage, times some factor that they share, or none if it's floating. These are
+// whole numbers with nothing rounded, so two are equal just when there's no voltage between their
+// points.
 //
 // The joints that close no loop make a tree, whose sums of milliohms are exact. Thévenin's theorem
 // then adds the others one at a time, and multiplies through where it would divide.
@@ -203,11 +204,15 @@ fn exact_levels(joints: [Joint]) -> List<Integer?> {
     drives.map(((from, to)) => whole_number(tree.volts_per_amp(from, to, high, low)))
   })
 
-  for at, joint in closers { rows[at][at] = rows[at][at].add(whole_number(joint.ohms * 1000.0)) }
+  for at, joint in closers {
+    rows[at][at] = rows[at][at].add(whole_number(joint.ohms * 1000.0))
+  }
+
   for at in 0..closers.size {
     for row in at + 1..rows.size {
       for column in at + 1..drives.size {
-        rows[row][column] = rows[row][column].mul(rows[at][at]).sub(rows[row][at].mul(rows[at][column]))
+        rows[row][column] =
+          rows[row][column].mul(rows[at][at]).sub(rows[row][at].mul(rows[at][column]))
       }
     }
   }
@@ -233,8 +238,14 @@ pub type Model {
 pub fn Model.new(fault: Fault?, setup: Setup) -> Model {
   pieces = pieces_of(fault, setup)
   var joints = List<Joint>()
-  if not setup.is_fuse_blown { joints.push(Joint { from: :fuse_in, to: :fuse_out, ohms: 0.01 }) }
-  for piece in pieces { joints.push(Joint { from: piece.from, to: piece.to, ohms: piece.ohms }) }
+  if not setup.is_fuse_blown {
+    joints.push(Joint { from: :fuse_in, to: :fuse_out, ohms: 0.01 })
+  }
+
+  for piece in pieces {
+    joints.push(Joint { from: piece.from, to: piece.to, ohms: piece.ohms })
+  }
+
   if fault is some(:shorted(run)) {
     joints.push(Joint { from: chafed_point(run), to: :frame, ohms: 0.1 })
   }
