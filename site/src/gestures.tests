@@ -71,3 +71,13 @@ test "a pinch with a finger on the red probe zooms, and leaves the probe where i
   expect scale(tab) > 2.0
   expect probes(tab) == ["Frame", "Battery −"] and outcomes(tab) == ["0.12 V"]
 }
+
+// A phone reports a long press as a right click, while the finger is still down.
+test "a long press moves the black probe once the finger lifts" {
+  tab = open_phone(1)
+  put_finger(tab, 1, middle_of(tab, "Frame"))
+  tab.fire_event("Frame", "contextmenu")
+  expect probes(tab)[1] == "Battery −"
+  tab.finger_up()
+  expect probes(tab)[1] == "Frame"
+}

@@ -1,8 +1,8 @@
 // The wiring diagram, which is also where the trainee works the switches and connectors.
-import extra/zoomable { Zoomable }
 import ../circuit/readings { Outcome }
 import ../circuit/setup { Setup }
 import ../circuit/wiring { Bulb, Connector, Part, Switch }
+import ./frame { Frame }
 import ./layout
 import ./parts { BulbSymbol, ConnectorSymbol, FuseSymbol, SwitchSymbol, Wire }
 import ./scenery { Fittings, Scenery }
@@ -15,29 +15,27 @@ pub view Diagram(
   on_wires: view() = view() {},
   children: view(),
 ) {
-  <div class="floor">
-    <Zoomable label="Trailer" most={4.0} fills={true}>
-      <svg
-        id="diagram"
-        viewBox="0 0 {layout.width} {layout.height}"
-        role="group"
-        aria-label="Wiring diagram"
-      >
-        <Scenery/>
-        for part in Part.all {
-          is_pulled = wiring.connector_of(part) is not none and setup.opens(part)
-          if not is_pulled {
-            <Wire color={layout.color_of(part)} route={layout.route_of(part)}/>
-          }
+  <Frame is_disabled={is_disabled}>
+    <svg
+      id="diagram"
+      viewBox="0 0 {layout.width} {layout.height}"
+      role="group"
+      aria-label="Wiring diagram"
+    >
+      <Scenery/>
+      for part in Part.all {
+        is_pulled = wiring.connector_of(part) is not none and setup.opens(part)
+        if not is_pulled {
+          <Wire color={layout.color_of(part)} route={layout.route_of(part)}/>
         }
-        <Fittings/>
-        on_wires()
-        for bulb in Bulb.all { <BulbSymbol bulb={bulb} glow={lamps.glow(bulb)}/> }
-        <Controls setup={setup} is_disabled={is_disabled} on.arrange={on.arrange(value)}/>
-        children()
-      </svg>
-    </Zoomable>
-  </div>
+      }
+      <Fittings/>
+      on_wires()
+      for bulb in Bulb.all { <BulbSymbol bulb={bulb} glow={lamps.glow(bulb)}/> }
+      <Controls setup={setup} is_disabled={is_disabled} on.arrange={on.arrange(value)}/>
+      children()
+    </svg>
+  </Frame>
 }
 
 view Controls(setup: Setup, is_disabled: Bool, on.arrange: Setup) {

@@ -49,6 +49,9 @@ pub table spot_of(point: Point) -> Spot {
   :left_lug           => spot(1100, 380)
 }
 
+// Where a probe's tip is. One that's touching no point lies on the floor.
+pub fn tip_at(point: Point?) -> Spot { point.map(spot_of) else spot(290, 510) }
+
 // The test point that a probe would land on, if it were let go here.
 pub fn point_near(tip: Spot) -> Point? {
   nearest = try Point.all.min_by(point => distance(spot_of(point), tip))

@@ -1,14 +1,9 @@
 // The test points, and the two probes that are clicked or dragged onto them.
-import page
 import ../circuit/wiring { Point }
 import ../state/meter { Hookup, Probe }
+import ./gesture
 import ./layout { Spot, spot, spot_of }
 import ./pressable { Pressable }
-
-const resting_place = spot(290, 510)
-
-// `from` is where the pointer went down in the window, and `tip` is in the diagram's units.
-data Drag { from: Spot, tip: Spot }
 
 pub view Probes(hookup: Hookup, is_disabled: Bool = false) {
   for point in Point.all {
@@ -29,7 +24,7 @@ view TestPoint(point: Point, hookup: Hookup, is_disabled: Bool) {
     data-tip={point.label}
     transform="translate({at.x} {at.y})"
     on.press={meter.touch(meter.in_hand, point)}
-    on.contextmenu.prevent={if not is_disabled { meter.touch(:black, point) }}
+    on.contextmenu.prevent={if not is_disabled { gesture.right_click(point) }}
   >
     <circle class="highlight" r="20"/>
     <circle class="reach" cx={layout.reach_shift(point)} r="20"/>
@@ -43,54 +38,21 @@ view TestPoint(point: Point, hookup: Hookup, is_disabled: Bool) {
 }
 
 view DraggableProbe(probe: Probe, point: Point?, is_disabled: Bool) {
-  var drag: Drag? = none
-  live home = point.map(spot_of) else resting_place
-  live tip = @drag?.tip else @home
-
-  fn grab(event: PointerEvent) {
-    if is_disabled or event.button != 0 { return }
-
-    // Otherwise the whole diagram would be dragged too.
-    event.stop_propagation()
-    @drag = Drag { from: spot(event.client_x, event.client_y), tip: @home }
-  }
-
-  fn follow(event: PointerEvent) {
-    from = @drag?.from else return
-    box = page.rect("#diagram") else return
-    scale = layout.width / box.width
-    (right, down) = (event.client_x - from.x, event.client_y - from.y)
-    @drag = Drag { from, tip: spot(@home.x + right * scale, @home.y + down * scale) }
-  }
-
-  // A probe that's let go away from any point springs back.
-  fn let_go() {
-    dropped = @drag.take() else return
-    if layout.point_near(dropped.tip) is some(target) { meter.touch(probe, target) }
-  }
+  live carried: Spot? = if gesture.intent is :carry(held, to) and held == probe { to } else { none }
+  live tip = @carried else layout.tip_at(point)
 
   <g
     class="probe {probe.name}"
-    class.held={@drag is not none}
+    class.held={@carried is not none}
     class.fixed={is_disabled}
     aria-hidden="true"
   >
     // A live lead runs on past the diagram's edge, since its frame may be taller than it is.
     <path class="lead" d="{lead_path(probe, @tip)} v{if is_disabled { 0 } else { 200 }}"/>
-    if @drag is not none and layout.point_near(@tip) is some(target) {
+    if @carried is not none and layout.point_near(@tip) is some(target) {
       <circle class="landing" cx={spot_of(target).x} cy={spot_of(target).y} r="18"/>
     }
-    // Preventing touchstart keeps a finger's drag from becoming a scroll. touch-action would do
-    // that only for the whole <svg>, by which the page couldn't then be scrolled.
-    <g
-      class="grip"
-      transform="translate({@tip.x} {@tip.y}) rotate(15)"
-      on.touchstart.prevent={}
-      on.pointerdown={grab(event)}
-      on.pointermove={follow(event)}
-      on.pointerup={let_go()}
-      on.pointercancel={@drag = none}
-    >
+    <g class="grip" transform="translate({@tip.x} {@tip.y}) rotate(15)">
       <path class="needle" d="M0 0 V26"/>
       <path class="body" d="M-4 22 h8 l2 10 h6 v5 h-5 v40 l-3 9 h-8 l-3 -9 v-40 h-5 v-5 h6 Z"/>
     </g>

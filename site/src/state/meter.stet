@@ -11,6 +11,10 @@ pub type Probe = red | black
 // The red probe starts out lying on the floor.
 pub data Hookup { mode: Mode = :volts, red: Point? = none, black: Point = :battery_minus }
 
+pub fn Hookup.point_of(self, probe: Probe) -> Point? {
+  if probe == :red { @red } else { @black }
+}
+
 pub var hookup = Hookup {}
 
 // The probe that the next click on a test point will move.

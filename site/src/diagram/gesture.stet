@@ -1,0 +1,113 @@
+// What the pointers on the diagram are doing, which settles what happens when they're lifted.
+//
+// The first finger of a pinch lands just as a tap does. So nothing is pressed or put down
+// until a pointer lifts, and a second finger calls all of that off.
+import browser
+import page
+import extra/gestures { Motion }
+import ../circuit/wiring { Point }
+import ../state/meter { Probe }
+import ./layout { Spot, spot }
+
+// `press` is left to the browser's own click, and `tip` is in the diagram's units.
+pub type Intent =
+  | elsewhere
+  | press
+  | place_black(Point)
+  | carry(probe: Probe, tip: Spot)
+  | move_view
+
+pub var intent = Intent.elsewhere
+var pointers = gestures.Pointers.new()
+
+pub live is_on_probe = @intent is :carry(_, _)
+
+pub fn forget() { (@intent, @pointers) = (:elsewhere, gestures.Pointers.new()) }
+
+pub fn land(event: browser.PointerEvent, is_zoomed: Bool) {
+  if event.button != 0 { return }
+
+  // The browser doesn't report every lift, but it does say when no other finger is down.
+  if event.is_primary { forget() }
+  alone = intent_of(event)
+
+  // A mouse can't pinch, so here it can only click. Asking where it is would also move every page
+  // test into Chromium.
+  if event.pointer_type == "mouse" and not is_zoomed and alone is :elsewhere | :press { return }
+  @pointers.press(plain(event))
+  if @pointers.count() == 1 {
+    @intent = alone
+  } else if @intent != :elsewhere or alone != :elsewhere {
+    @intent = :move_view
+  }
+}
+
+// Returns how the view should move, in the window's pixels.
+pub fn move(event: browser.PointerEvent, is_zoomed: Bool) -> Motion? {
+  if @pointers.count() == 0 { return none }
+  motion = try @pointers.move(plain(event))
+  match @intent {
+    :carry(probe, tip) => carry(probe, tip, motion)
+    :press | :place_black(_) => @intent = if is_zoomed { :move_view } else { :press }
+    :elsewhere | :move_view => {}
+  }
+
+  if @intent == :move_view { motion } else { none }
+}
+
+pub fn lift(event: browser.PointerEvent) {
+  if @pointers.count() == 0 { return }
+  @pointers.lift(plain(event))
+  match @intent {
+    :place_black(point) => meter.touch(:black, point)
+
+    // A probe that's let go away from any point springs back.
+    :carry(probe, tip) => if layout.point_near(tip) is some(point) { meter.touch(probe, point) }
+    :elsewhere | :press | :move_view => return
+  }
+
+  forget()
+}
+
+pub fn cancel(event: browser.PointerEvent) {
+  if @pointers.count() == 0 { return }
+  @pointers.cancel(plain(event))
+  if @intent != :move_view { forget() }
+}
+
+// A finger's long press is a right click too, but the browser reports it before the finger lifts.
+pub fn right_click(point: Point) {
+  if @pointers.count() == 0 {
+    meter.touch(:black, point)
+  } else if @intent == :press {
+    @intent = :place_black(point)
+  }
+}
+
+fn carry(probe: Probe, tip: Spot, motion: Motion) {
+  box = page.rect("#diagram") else return
+  scale = layout.width / box.width
+  @intent = :carry(probe, spot(tip.x + motion.dx * scale, tip.y + motion.dy * scale))
+}
+
+fn intent_of(event: browser.PointerEvent) -> Intent {
+  shape = event.target?.as<Element>() else return :elsewhere
+  for probe in Probe.all {
+    if shape.matches(".probe.{probe.name} .grip *") {
+      return :carry(probe, layout.tip_at(meter.hookup.point_of(probe)))
+    }
+  }
+
+  if shape.matches(".floor *") { :press } else { :elsewhere }
+}
+
+fn plain(event: browser.PointerEvent) -> PointerEvent {
+  PointerEvent {
+    id: event.pointer_id,
+    x: event.client_x,
+    y: event.client_y,
+    client_x: event.client_x,
+    client_y: event.client_y,
+    touch: event.pointer_type != "mouse",
+  }
+}
