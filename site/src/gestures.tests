@@ -1,6 +1,7 @@
 import test_tabs { BrowserTab, css, open_blank_tab, wait }
 import ./diagram/layout { Spot, spot }
-import ./page_helpers { outcomes, probes, skip_trailers }
+import ./page_helpers { display, open_job, outcomes, probes, skip_trailers }
+import ./rules/jobs
 
 with test_tabs
 
@@ -80,4 +81,25 @@ test "a long press moves the black probe once the finger lifts" {
   expect probes(tab)[1] == "Battery −"
   tab.finger_up()
   expect probes(tab)[1] == "Frame"
+}
+
+test "a click or a tap on a probe's handle picks it up, and takes no reading" {
+  set_time_limit(120s)
+  is_phone = each(false, true)
+  tab = if is_phone { open_phone(6) } else { open_job(jobs.numbered(:basic, 6)) }
+  press(tab, css(".black .body"), is_phone)
+  expect tab.texts(css(".caption")) == ["Pick a point for the black probe"]
+  press(tab, "Tongue", is_phone)
+  expect probes(tab) == ["Not touching", "Tongue"] and outcomes(tab) == []
+  press(tab, "Frame", is_phone)
+  expect outcomes(tab) == ["0.01 V"]
+  press(tab, "Tail switch", is_phone)
+  press(tab, css(".red .body"), is_phone)
+  expect outcomes(tab) == ["0.01 V"] and display(tab) == "- - -"
+  press(tab, "Read", is_phone)
+  expect outcomes(tab).size == 2 and display(tab) != "- - -"
+}
+
+fn press(tab: BrowserTab, target: Str, is_phone: Bool) {
+  if is_phone { tab.tap(target) } else { tab.click(target) }
 }
