@@ -1,7 +1,7 @@
 // What the pointers on the diagram are doing, which settles what happens when they're lifted.
 //
-// The first finger of a pinch lands just as a tap does. So nothing is pressed or put down
-// until a pointer lifts, and a second finger calls all of that off.
+// The first finger of a pinch lands just as a tap does. So nothing is pressed, picked up or put
+// down until a pointer lifts, and a second finger calls all of that off.
 import browser
 import page
 import extra/gestures { Motion }
@@ -14,13 +14,14 @@ pub type Intent =
   | elsewhere
   | press
   | place_black(Point)
+  | pick_up(Probe)
   | carry(probe: Probe, tip: Spot)
   | move_view
 
 pub var intent = Intent.elsewhere
 var pointers = gestures.Pointers.new()
 
-pub live is_on_probe = @intent is :carry(_, _)
+pub live is_on_probe = @intent is :pick_up(_) | :carry(_, _)
 
 pub fn forget() { (@intent, @pointers) = (:elsewhere, gestures.Pointers.new()) }
 
@@ -42,11 +43,12 @@ pub fn land(event: browser.PointerEvent, is_zoomed: Bool) {
   }
 }
 
-// Returns how the view should move, in the window's pixels.
+// Returns how the view should move, in the window's pixels. A slip of a few pixels isn't a motion.
 pub fn move(event: browser.PointerEvent, is_zoomed: Bool) -> Motion? {
   if @pointers.count() == 0 { return none }
   motion = try @pointers.move(plain(event))
   match @intent {
+    :pick_up(probe) => carry(probe, layout.tip_at(meter.hookup.point_of(probe)), motion)
     :carry(probe, tip) => carry(probe, tip, motion)
     :press | :place_black(_) => @intent = if is_zoomed { :move_view } else { :press }
     :elsewhere | :move_view => {}
@@ -60,6 +62,7 @@ pub fn lift(event: browser.PointerEvent) {
   @pointers.lift(plain(event))
   match @intent {
     :place_black(point) => meter.touch(:black, point)
+    :pick_up(probe) => meter.pick_up(probe)
 
     // A probe that's let go away from any point springs back.
     :carry(probe, tip) => if layout.point_near(tip) is some(point) { meter.touch(probe, point) }
@@ -91,14 +94,25 @@ fn carry(probe: Probe, tip: Spot, motion: Motion) {
 }
 
 fn intent_of(event: browser.PointerEvent) -> Intent {
-  shape = event.target?.as<Element>() else return :elsewhere
+  shape = shape_under(event) else return :elsewhere
   for probe in Probe.all {
-    if shape.matches(".probe.{probe.name} .grip *") {
-      return :carry(probe, layout.tip_at(meter.hookup.point_of(probe)))
-    }
+    if shape.matches(".probe.{probe.name} .grip *") { return :pick_up(probe) }
   }
 
   if shape.matches(".floor *") { :press } else { :elsewhere }
+}
+
+// The browser moves a touch toward a nearby button, even if a probe's handle is right under it. On
+// a phone a handle is 3 px wide, so this looks a little to each side as well.
+fn shape_under(event: browser.PointerEvent) -> Element? {
+  if event.pointer_type != "mouse" {
+    for aside in [0.0, -2.0, 2.0] {
+      shape = document.element_from_point(event.client_x + aside, event.client_y) else continue
+      if shape.matches(".pressable *, .grip *") { return shape }
+    }
+  }
+
+  event.target?.as<Element>()
 }
 
 fn plain(event: browser.PointerEvent) -> PointerEvent {

@@ -6,7 +6,8 @@ pub view FieldGuide() {
   <div class="guide">
     <Topic title="Taking a reading">
       "The meter reads when the red probe touches a brass point. After you change anything else, "
-      "press Read. To move the black probe, drag it, right-click a point, or pick it up on the meter."
+      "press Read. To move the black probe, drag it or right-click a point. Or pick it up, by its "
+      "handle or on the meter, and click a point."
     </Topic>
     <Topic title="What counts as a check">
       "Each new meter reading is one, and so is each new way of blowing the fuse. A look at the "
