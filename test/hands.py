@@ -1,4 +1,4 @@
-"""Works the diagram with a mouse or with fingers, for the scripts beside this file.
+"""Works the diagram with a mouse, fingers or the keyboard, for the scripts beside this file.
 
 A finger here has a width, which a page test's doesn't. The browser goes by that to choose what's
 been touched.
@@ -23,14 +23,14 @@ def moved(spot, right, down):
 class Hand:
     """With no `finger_width` it holds a mouse at a desk, and otherwise it's on a phone."""
 
-    def __init__(self, browser, finger_width=None):
+    def __init__(self, browser, finger_width=None, window=None):
         self.browser, self.finger_width, self.down = browser, finger_width, {}
         self.is_settled = False
         self.name = f"a finger {finger_width} px wide" if finger_width else "the mouse"
         is_phone = finger_width is not None
-        width, height = (390, 844) if is_phone else (1400, 700)
-        window = {"width": width, "height": height, "deviceScaleFactor": 1, "mobile": is_phone}
-        browser.call("Emulation.setDeviceMetricsOverride", **window)
+        width, height = window or ((390, 844) if is_phone else (1400, 700))
+        screen = {"width": width, "height": height, "deviceScaleFactor": 1, "mobile": is_phone}
+        browser.call("Emulation.setDeviceMetricsOverride", **screen)
         browser.call("Emulation.setTouchEmulationEnabled", enabled=is_phone, maxTouchPoints=5)
 
     def open_trailer(self, address, trailer):
@@ -61,6 +61,12 @@ class Hand:
             press = {"button": "left", "clickCount": 1}
             self.browser.call("Input.dispatchMouseEvent", type=mouse_kind, x=x, y=y, **press)
 
+    def press_tab(self, is_backward):
+        self.is_settled = False
+        key = {"key": "Tab", "windowsVirtualKeyCode": 9, "modifiers": 8 if is_backward else 0}
+        for kind in ("keyDown", "keyUp"):
+            self.browser.call("Input.dispatchKeyEvent", type=kind, **key)
+
     def ask(self, code):
         if not self.is_settled:
             self.browser.evaluate(SETTLE)
@@ -74,6 +80,10 @@ class Hand:
 
     def click(self, selector):
         self.fire(selector, "new PointerEvent('click', { bubbles: true })")
+
+    def click_button(self, words):
+        self.ask(f"{find_all('button')}.find(one => one.textContent == {words!r}).click() ?? null")
+        self.is_settled = False
 
     def right_click(self, selector):
         self.fire(selector, "new PointerEvent('contextmenu', { bubbles: true, cancelable: true })")
