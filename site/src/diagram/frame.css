@@ -9,7 +9,7 @@
   touch-action: pan-x pan-y;
 }
 
-/* The buttons' glide would leave the diagram trailing behind the fingers. */
+/* The buttons' glide would leave the diagram trailing behind the fingers, or the focus. */
 .floor.steered :global(.zoomable-picture) { transition: none }
 
 /* A taller frame keeps the zoom buttons off the lamps, and shows more when it's zoomed in. */

@@ -8,6 +8,12 @@ import ./gesture
 
 const most_zoom = 4.0
 
+// A click or a tap gives a control the focus too, but doesn't make it visible.
+const keyboard_focus = "#diagram :focus-visible"
+
+// How many pixels are kept clear round a control that the keyboard has reached.
+const margin = 12.0
+
 pub view Frame(is_disabled: Bool, children: view()) {
   var shown = Zoom.new()
   live is_zoomed = @shown.scale > 1.0
@@ -23,8 +29,7 @@ pub view Frame(is_disabled: Bool, children: view()) {
   }
 
   fn steer(from: Zoom, motion: Motion) {
-    (some(frame), some(picture)) =
-      (page.rect(".zoomable-frame"), page.rect(".zoomable-fit")) else return
+    (frame, picture) = (box_of(".zoomable-frame"), box_of(".zoomable-fit"))
     var moved = from
     moved.follow(
       Motion { ..motion, x: motion.x - frame.x, y: motion.y - frame.y },
@@ -48,6 +53,30 @@ pub view Frame(is_disabled: Bool, children: view()) {
     steer(@steered else @shown, motion)
   }
 
+  fn follow_focus() {
+    if not @is_zoomed or not page.exists(keyboard_focus) { return }
+
+    // This ends any glide, so that the control is measured where it comes to rest.
+    @steered = @shown
+    await next_draw()
+    control = page.rect(keyboard_focus) else return
+    (frame, picture) = (box_of(".zoomable-frame"), box_of("#diagram"))
+    buttons = box_of(".zoomable-buttons")
+
+    // It goes above the zoom buttons, or beside them if it's too near the picture's bottom for
+    // that.
+    room_below = picture.y + picture.height - control.y - control.height
+    is_low = room_below < frame.y + frame.height - buttons.y
+    right = if is_low { buttons.x } else { frame.x + frame.width }
+    dx = shift_between(frame.x, right, control.x, control.width)
+    dy = shift_between(frame.y, buttons.y, control.y, control.height)
+    steer(@shown, Motion { x: frame.x + dx, y: frame.y + dy, dx, dy })
+
+    // The browser has scrolled the page for where the control used to be.
+    await next_draw()
+    document.active_element?.scroll_into_view(block: :nearest)
+  }
+
   // The browser may take the end of a pan for a click.
   fn screen_click(event: browser.PointerEvent) {
     if event.detail > 0 and gesture.intent == :move_view { event.stop_propagation() }
@@ -68,8 +97,17 @@ pub view Frame(is_disabled: Bool, children: view()) {
     class="floor"
     class.steered={@steered == @shown}
     on.mount={listen(element)}
+    on.focusin={await follow_focus()}
     on.touchstart={if gesture.is_on_probe { event.prevent_default() }}
   >
     <Zoomable label="Trailer" zoom={edit @shown} most={most_zoom} fills={true}>children()</Zoomable>
   </div>
+}
+
+fn box_of(part: Str) -> page.Rect { page.rect(part) else panic("the frame has lost a part") }
+
+// The least that a control has to move to lie between two edges. One that can't goes in the middle.
+fn shift_between(low: F64, high: F64, start: F64, size: F64) -> F64 {
+  (least, most) = (low + margin - start, high - margin - size - start)
+  if least > most { (least + most) / 2.0 } else { 0.0.clamp(least, most) }
 }
