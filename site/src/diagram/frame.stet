@@ -8,7 +8,7 @@ import ./gesture
 
 const most_zoom = 4.0
 
-// A click or a tap gives a control the focus too, but doesn't make it visible.
+// A click or a tap gives a control the focus too, but that focus isn't :focus-visible.
 const keyboard_focus = "#diagram :focus-visible"
 
 // How many pixels are kept clear round a control that the keyboard has reached.
@@ -63,8 +63,7 @@ pub view Frame(is_disabled: Bool, children: view()) {
     (frame, picture) = (box_of(".zoomable-frame"), box_of("#diagram"))
     buttons = box_of(".zoomable-buttons")
 
-    // It goes above the zoom buttons, or beside them if it's too near the picture's bottom for
-    // that.
+    // It goes above the zoom buttons, or beside them if the picture can't be moved up that far.
     room_below = picture.y + picture.height - control.y - control.height
     is_low = room_below < frame.y + frame.height - buttons.y
     right = if is_low { buttons.x } else { frame.x + frame.width }
