@@ -1,7 +1,7 @@
 // Whole hunts in the Advanced course. The figures for its first five trailers are the owner's.
 import test_tabs { BrowserTab, css }
 import ./circuit/faults { Fault, Pair }
-import ./page_helpers { answer, display, lamps, open_advanced, open_job, outcomes, suspects }
+import ./page_helpers { answer, display, lamps, open_job, open_trailer, outcomes, suspects }
 import ./rules/jobs
 
 with test_tabs
@@ -22,7 +22,7 @@ fn read(tab: BrowserTab, red: Str, black: Str) -> Text {
 fn verdict(tab: BrowserTab) -> List<Text> { tab.texts(css(".verdict, .explanation")) }
 
 test "trailer 1: three drops find a corroded lamp pin" {
-  tab = open_advanced(1)
+  tab = open_trailer(:advanced, 1)
   expect complaint(tab) == "Left turn dim" and lamps(tab) == "dark dark dark dim"
   expect switches(tab) == ["the left turn switch", "Left turn"]
   expect suspects(tab) == [
@@ -41,7 +41,7 @@ test "trailer 1: three drops find a corroded lamp pin" {
 }
 
 test "trailer 1: an unloaded wire hides its corrosion from volts, but not from ohms" {
-  tab = open_advanced(1)
+  tab = open_trailer(:advanced, 1)
   tab.click("Left lamp connector")
   expect read(tab, "Left harness end, yellow", "Battery −") == "12.60 V"
   expect suspects(tab).size == 12
@@ -56,7 +56,7 @@ test "trailer 1: an unloaded wire hides its corrosion from volts, but not from o
 }
 
 test "trailer 2: unplugging the lamp takes its touching pigtails with it" {
-  tab = open_advanced(2)
+  tab = open_trailer(:advanced, 2)
   expect complaint(tab) == "Left turn bright when it should be off"
   expect switches(tab) == ["the tail switch", "Tail"]
   expect suspects(tab) == ["Brown and yellow harness wires touching", "Left pigtails touching"]
@@ -67,7 +67,7 @@ test "trailer 2: unplugging the lamp takes its touching pigtails with it" {
 }
 
 test "trailer 2: with every switch on, touching wires look sound" {
-  tab = open_advanced(2)
+  tab = open_trailer(:advanced, 2)
   for target in ["Right turn switch", "Left turn switch"] { tab.click(target) }
   expect lamps(tab) == "bright bright bright bright" and outcomes(tab) == []
   answer(tab, "Wires touching", "Left pigtails touching")
@@ -75,7 +75,7 @@ test "trailer 2: with every switch on, touching wires look sound" {
 }
 
 test "trailer 3: trying a second switch is a check" {
-  tab = open_advanced(3)
+  tab = open_trailer(:advanced, 3)
   expect complaint(tab) == "Right turn dim" and suspects(tab).size == 12
   expect switches(tab) == ["the right turn switch", "Right turn"]
   tab.click("Left turn switch")
@@ -89,7 +89,7 @@ test "trailer 3: trying a second switch is a check" {
 }
 
 test "trailer 4: a lamp with no ground lights both tail bulbs" {
-  tab = open_advanced(4)
+  tab = open_trailer(:advanced, 4)
   expect complaint(tab) == "Left turn dead, right tail and left tail dim when they should be off"
   expect switches(tab) == ["the left turn switch", "Left turn"] and suspects(tab).size == 2
   expect read(tab, "Left ground lug", "Battery −") == "11.18 V"
@@ -97,7 +97,7 @@ test "trailer 4: a lamp with no ground lights both tail bulbs" {
 }
 
 test "trailer 5: the customer's switch says which wire is shorted" {
-  tab = open_advanced(5)
+  tab = open_trailer(:advanced, 5)
   expect complaint(tab) == "The fuse blows" and tab.is_visible("Blown!")
   expect switches(tab) == ["the tail switch", "Tail"]
   expect suspects(tab)
@@ -105,7 +105,7 @@ test "trailer 5: the customer's switch says which wire is shorted" {
 }
 
 test "the field guide has the Advanced course's three lessons" {
-  tab = open_advanced(1)
+  tab = open_trailer(:advanced, 1)
   tab.click("Field guide")
   expect tab.texts(css(".guide h3")).filter(title => title.starts_with("Advanced")) == [
     "Advanced: try the other switches",

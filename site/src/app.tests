@@ -1,5 +1,5 @@
-import test_tabs { BrowserTab, css, open_blank_tab, open_tab, wait }
-import ./page_helpers { answer, display, lamps, par_line, probes, skip_trailers }
+import test_tabs { BrowserTab, css, open_tab, wait }
+import ./page_helpers { Screen, answer, display, give_up, lamps, open_trailer, par_line, probes }
 
 with test_tabs
 
@@ -116,16 +116,29 @@ test "the next trailer starts afresh, in every tab" {
     tab.click(target)
   }
 
-  skip_trailers(other, 1)
+  give_up(other)
+  other.click("Next trailer")
   expect tab.is_visible("Trailer 2 · The complaint")
   expect lamps(tab) == "bright bright dim dim"
   expect probes(tab) == ["Not touching", "Battery −"]
   expect tab.count(css(".notebook, .marker")) == 0
 }
 
-test "a short blows each new fuse until it's unplugged" {
+// The other tests open a later trailer from a save.
+test "Next trailer leads to the same page as a save that's on that trailer" {
+  set_time_limit(120s)
+  level = each(Level.all)
   tab = open_tab("/")
-  skip_trailers(tab, 2)
+  tab.click(level.label)
+  for number in 2..=6 {
+    give_up(tab)
+    tab.click("Next trailer")
+    expect tab.screen() == open_trailer(level, number, browser: "saved {number}").screen()
+  }
+}
+
+test "a short blows each new fuse until it's unplugged" {
+  tab = open_trailer(:basic, 3)
   expect tab.texts(css("aside h2")) == ["The fuse blows"]
   tab.click("Left lamp connector")
   tab.click("Replace the blown fuse")
@@ -139,8 +152,7 @@ test "a short blows each new fuse until it's unplugged" {
 }
 
 test "a click in a tab that's behind doesn't blow the fuse that another has just put in" {
-  tab = open_tab("/")
-  skip_trailers(tab, 2)
+  tab = open_trailer(:basic, 3)
   tab.click("Trailer connector")
   blown = tab.stored(:local, "course")
   tab.click("Replace the blown fuse")
@@ -152,8 +164,7 @@ test "a click in a tab that's behind doesn't blow the fuse that another has just
 }
 
 test "a saved hunt opens as it was left, even if one of its moves says that a good fuse is blown" {
-  tab = open_tab("/")
-  skip_trailers(tab, 2)
+  tab = open_trailer(:basic, 3)
   pulled = `"switches_on":[true,true,true],"connectors_plugged":[false,true,true]`
   moves = [true, false, true]
       .map(is_blown => `{"arrange":{` + pulled + `,"is_fuse_blown":` + "{is_blown}" + `}},`)
@@ -252,10 +263,7 @@ test "the diagram's controls work when it's zoomed in, and don't move it" {
 }
 
 test "a hunt can be played on a phone" {
-  tab = open_blank_tab()
-  tab.add_touch_screen()
-  tab.resize(390, 800)
-  tab.visit("/")
+  tab = open_trailer(:basic, 1, screen: Screen { width: 390, height: 800, has_touch: true })
   tab.tap("Junction, yellow")
   expect display(tab) == "12.51 V" and not tab.overflows_horizontally(css("html"))
   answer(tab, "Break", "Broken rear yellow wire")
@@ -263,10 +271,7 @@ test "a hunt can be played on a phone" {
 }
 
 test "a probe can be dragged with a finger" {
-  tab = open_blank_tab()
-  tab.add_touch_screen()
-  tab.resize(820, 1100)
-  tab.visit("/")
+  tab = open_trailer(:basic, 1, screen: Screen { width: 820, height: 1100, has_touch: true })
   tab.finger_down(css("#diagram"), 275, 566)
   tab.finger_move(css("#diagram"), 295, 286)
   tab.finger_up()

@@ -2,7 +2,9 @@
 import random
 import test_tabs { BrowserTab, css, open_tab, role, wait }
 import ./circuit/faults { Level }
-import ./page_helpers { display, marked, outcomes, probes, skip_trailers, slot_of, suspects }
+import ./page_helpers {
+  display, give_up, marked, open_trailer, outcomes, probes, slot_of, suspects,
+}
 
 with test_tabs
 
@@ -68,8 +70,8 @@ test "choosing the course that's showing puts nothing away" {
 
 // Both hunts have the three brown shorts left, and have made the same check on the same bench.
 test "neither a suggestion nor the digits carry over, even to a hunt that's just like it" {
-  tab = open_tab("/")
-  skip_trailers(tab, 2)
+  open_trailer(:advanced, 5).close()
+  tab = open_trailer(:basic, 3)
   for target in ["Right turn switch", "Left turn switch", "Trailer connector", "Ohms"] {
     tab.click(target)
   }
@@ -78,7 +80,6 @@ test "neither a suggestion nor the digits carry over, even to a hunt that's just
   tab.click("Junction, brown")
   left = suspects(tab)
   tab.click("Advanced")
-  skip_trailers(tab, 4)
   for target in ["Trailer connector", "Ohms"] { tab.click(target) }
   tab.right_click("Frame")
   tab.click("Junction, brown")
@@ -96,10 +97,9 @@ test "neither a suggestion nor the digits carry over, even to a hunt that's just
 
 // In the other course that check would be out of reach, and so might be renewed there.
 test "a suggestion that counts on a blown fuse doesn't carry over to a good one" {
-  tab = open_tab("/")
-  skip_trailers(tab, 2)
+  open_trailer(:advanced, 5).close()
+  tab = open_trailer(:basic, 3)
   for target in ["Hint", "Suggest a check", "Do it for me", "Advanced"] { tab.click(target) }
-  skip_trailers(tab, 4)
   for target in ["Right lamp connector", "Hint", "Suggest a check"] { tab.click(target) }
   expect tab.has_text(css(".coach"), "fuse blown")
   expect tab.is_visible("3 suspects fit your readings")
@@ -114,7 +114,7 @@ test "a long replay can be left for the other course's short one" {
     tab.click(target)
   }
 
-  for target in ["Name the fault", "Give up, and show me"] { tab.click(target) }
+  give_up(tab)
   wait(5s)
   expect tab.texts(css(".board h3"))[0].starts_with("Check 2 ")
   tab.click("Basic")

@@ -1,7 +1,9 @@
 import test_tabs { BrowserTab, css, open_tab, wait }
 import ./circuit/faults { Pair }
 import ./circuit/wiring { Bulb, Switch }
-import ./page_helpers { answer, display, lamps, marked, open_job, sample_jobs, skip_trailers }
+import ./page_helpers {
+  answer, display, give_up, lamps, marked, open_job, open_trailer, sample_jobs,
+}
 import ./rules/jobs
 
 with test_tabs
@@ -44,8 +46,7 @@ test "a wrong answer is told what had ruled it out" {
 
 test "giving up reveals the fault" {
   tab = open_tab("/")
-  tab.click("Name the fault")
-  tab.click("Give up, and show me")
+  give_up(tab)
   expect verdict(tab) == ["Gave up", "You had it down to 7 suspects."]
   expect tab.texts(css(".tally dd")) == ["0 checks", "0 of 0", "3 checks"]
 }
@@ -139,8 +140,7 @@ test "the coach's checks can be replayed, and left halfway for a shorter list" {
 }
 
 test "the replay shows a bad ground's current feeding back, and the hunt doesn't" {
-  tab = open_tab("/")
-  skip_trailers(tab, 1)
+  tab = open_trailer(:basic, 2)
   for target in ["Tail switch", "Right turn switch", "Frame"] { tab.click(target) }
   expect tab.count(css(".current")) == 0
   answer(tab, "Break", "Broken hinge strap")
@@ -164,10 +164,8 @@ test "the replay shows the current crossing from the wire that's fed, and the hu
   fed = each(upper, lower)
   tab = open_job(jobs.advanced(:touching(pair), fed))
   expect tab.count(css(".current, .bridge")) == 0
-  for target in ["Trailer connector", "Frame", "Name the fault", "Give up, and show me"] {
-    tab.click(target)
-  }
-
+  for target in ["Trailer connector", "Frame"] { tab.click(target) }
+  give_up(tab)
   select_step(tab, 0)
   crossing = css(".current[data-part={pair.name}]")
   expect tab.attribute(css(".bridge-culprit"), "data-pair") == pair.name
@@ -180,7 +178,8 @@ test "the replay shows the current crossing from the wire that's fed, and the hu
 test "the timeline has room for the 13 suspects that a complaint can leave" {
   tab = open_job(jobs.advanced(:broken(:yellow_rear), :left_turn))
   tab.resize(each(320, 1400), 800)
-  for target in ["Frame", "Name the fault", "Give up, and show me"] { tab.click(target) }
+  tab.click("Frame")
+  give_up(tab)
   expect tab.texts(css(".change"))[0] == "78 → 13 suspects"
   (pips, change) =
     (tab.bounding_box(css("li:first-child .pips")), tab.bounding_box(css("li:first-child .change")))
@@ -211,8 +210,7 @@ test "each kind of fault is marked where it is" {
 }
 
 test "a short's complaint is replayed with its fuse blown" {
-  tab = open_tab("/")
-  skip_trailers(tab, 2)
+  tab = open_trailer(:basic, 3)
   answer(tab, "Short", "Shorted brown harness wire")
   expect tab.is_visible("Blown!") and lamps(tab) == "dark dark dark dark"
 }
@@ -221,8 +219,7 @@ const present_caption = "Replay. The moving dots are the current in the wires."
 const past_caption = "Replay. The moving dots are the current just before the fuse blew."
 
 test "the replay doesn't say that current is flowing through a blown fuse" {
-  tab = open_tab("/")
-  skip_trailers(tab, 2)
+  tab = open_trailer(:basic, 3)
   answer(tab, "Short", "Shorted brown harness wire")
   expect tab.is_visible("Blown!") and tab.count(css(".current[data-part=left_turn_bulb]")) == 1
   expect not tab.is_visible(present_caption)
@@ -232,10 +229,8 @@ test "the replay doesn't say that current is flowing through a blown fuse" {
 test "with any fault, the replay's current fits its fuse and lit bulbs, or is said to be past" {
   set_time_limit(120s)
   tab = open_job(each(sample_jobs()))
-  for target in ["Tail switch", "Frame", "Name the fault", "Give up, and show me"] {
-    tab.click(target)
-  }
-
+  for target in ["Tail switch", "Frame"] { tab.click(target) }
+  give_up(tab)
   for step, outcome in tab.texts(css(".timeline .outcome")) {
     select_step(tab, step)
     is_past = outcome == "The fuse blows"

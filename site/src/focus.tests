@@ -1,14 +1,10 @@
-import test_tabs { BoundingBox, BrowserTab, css, open_tab, wait }
+import test_tabs { BoundingBox, css, wait }
 import ./circuit/wiring { Point }
-import ./page_helpers { probes }
+import ./page_helpers { Screen, give_up, open_trailer, probes }
 
 with test_tabs
 
-fn open_low_window() -> BrowserTab {
-  tab = open_tab("/")
-  tab.resize(1400, 700)
-  tab
-}
+const low_window = Screen { width: 1400, height: 700 }
 
 fn is_within(box: BoundingBox, frame: BoundingBox) -> Bool {
   frame.x <= box.x <= frame.x + frame.width - box.width
@@ -17,7 +13,7 @@ fn is_within(box: BoundingBox, frame: BoundingBox) -> Bool {
 
 test "a zoomed diagram brings each control into view as it's tabbed to, and keeps its scale" {
   set_time_limit(120s)
-  tab = open_low_window()
+  tab = open_trailer(:basic, 1, screen: low_window)
   tab.click("Zoom in")
   wait(1s)
   width = tab.bounding_box(css("#diagram")).width
@@ -36,7 +32,7 @@ test "a zoomed diagram brings each control into view as it's tabbed to, and keep
 
 // At this zoom, the frame's edge cuts through the point.
 test "a click on a point that's partly out of view doesn't move the diagram" {
-  tab = open_low_window()
+  tab = open_trailer(:basic, 1, screen: low_window)
   tab.click("Zoom in")
   wait(1s)
   place = tab.bounding_box(css("#diagram"))
@@ -49,9 +45,9 @@ test "a click on a point that's partly out of view doesn't move the diagram" {
 
 test "in a long replay, Next trailer covers no part of the check that's tabbed to" {
   set_time_limit(120s)
-  tab = open_low_window()
+  tab = open_trailer(:basic, 1, screen: low_window)
   for point in Point.all[..10] { tab.click(point.label) }
-  for target in ["Name the fault", "Give up, and show me"] { tab.click(target) }
+  give_up(tab)
   tab.focus(css(".timeline li:first-child button"))
   for _ in 0..10 {
     tab.press("tab")

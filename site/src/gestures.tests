@@ -1,18 +1,8 @@
-import test_tabs { BrowserTab, css, open_blank_tab, wait }
+import test_tabs { BrowserTab, css, wait }
 import ./diagram/layout { Spot, spot }
-import ./page_helpers { display, open_job, outcomes, probes, skip_trailers }
-import ./rules/jobs
+import ./page_helpers { display, open_trailer, outcomes, phone, probes }
 
 with test_tabs
-
-fn open_phone(trailer_number: Int) -> BrowserTab {
-  tab = open_blank_tab()
-  tab.add_touch_screen()
-  tab.resize(390, 844)
-  tab.visit("/")
-  skip_trailers(tab, trailer_number - 1)
-  tab
-}
 
 // Fingers go by pixels from the frame's corner, which holds still while the diagram moves.
 fn middle_of(tab: BrowserTab, target: Str) -> Spot {
@@ -33,7 +23,7 @@ fn scale(tab: BrowserTab) -> F64 {
 }
 
 test "a pinch with a finger on a test point, a switch or a connector zooms, and presses nothing" {
-  tab = open_phone(2)
+  tab = open_trailer(:basic, 2, screen: phone)
   control = middle_of(tab, each("Frame", "Tail switch", "Left lamp connector"))
   bare = spot(control.x, 70)
   put_finger(tab, 1, control)
@@ -48,7 +38,7 @@ test "a pinch with a finger on a test point, a switch or a connector zooms, and 
 }
 
 test "when it's zoomed in, a drag from a test point pans the diagram, and takes no reading" {
-  tab = open_phone(2)
+  tab = open_trailer(:basic, 2, screen: phone)
   tab.tap("Zoom in")
   wait(1s)
   start = middle_of(tab, "Junction, brown")
@@ -60,7 +50,7 @@ test "when it's zoomed in, a drag from a test point pans the diagram, and takes 
 }
 
 test "a pinch with a finger on the red probe zooms, and leaves the probe where it is" {
-  tab = open_phone(2)
+  tab = open_trailer(:basic, 2, screen: phone)
   tab.tap("Frame")
   handle = middle_of(tab, css(".red .body"))
   beside = spot(handle.x - 80.0, handle.y)
@@ -75,7 +65,7 @@ test "a pinch with a finger on the red probe zooms, and leaves the probe where i
 
 // A phone reports a long press as a right click, while the finger is still down.
 test "a long press moves the black probe once the finger lifts" {
-  tab = open_phone(1)
+  tab = open_trailer(:basic, 1, screen: phone)
   put_finger(tab, 1, middle_of(tab, "Frame"))
   tab.fire_event("Frame", "contextmenu")
   expect probes(tab)[1] == "Battery −"
@@ -86,7 +76,7 @@ test "a long press moves the black probe once the finger lifts" {
 test "a click or a tap on a probe's handle picks it up, and takes no reading" {
   set_time_limit(120s)
   is_phone = each(false, true)
-  tab = if is_phone { open_phone(6) } else { open_job(jobs.numbered(:basic, 6)) }
+  tab = open_trailer(:basic, 6, screen: if is_phone { phone } else { none })
   press(tab, css(".black .body"), is_phone)
   expect tab.texts(css(".caption")) == ["Pick a point for the black probe"]
   press(tab, "Tongue", is_phone)

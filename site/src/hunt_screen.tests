@@ -1,6 +1,5 @@
 import test_tabs { css, open_tab }
-import ./page_helpers { answer, display, marked, open_job, outcomes, skip_trailers, suspects }
-import ./rules/jobs
+import ./page_helpers { answer, display, give_up, marked, open_trailer, outcomes, suspects }
 
 with test_tabs
 
@@ -105,7 +104,8 @@ test "the field guide's way finds a corroded ground" {
   tab.click("Field guide")
   expect tab.is_visible("Dim bulbs: look for a corroded ground")
   tab.press("escape")
-  skip_trailers(tab, 1)
+  give_up(tab)
+  tab.click("Next trailer")
 
   // The left lamp's 4.8 Ω and the corrosion's 4 Ω share about 12.3 V, on top of the frame's 0.1 V.
   tab.click("Left ground lug")
@@ -117,8 +117,7 @@ test "the field guide's way finds a corroded ground" {
 }
 
 test "the field guide's way finds a short" {
-  tab = open_tab("/")
-  skip_trailers(tab, 2)
+  tab = open_trailer(:basic, 3)
   for target in ["Right turn switch", "Tail switch", "Left turn switch", "Ohms"] {
     tab.click(target)
   }
@@ -134,8 +133,7 @@ test "the field guide's way finds a short" {
 }
 
 test "a hint that needs a new fuse says so, and doesn't blow it" {
-  tab = open_tab("/")
-  skip_trailers(tab, 2)
+  tab = open_trailer(:basic, 3)
   tab.click("Hint")
   tab.click("Suggest a check")
   expect tab.texts(css(".suggestion li")) == [
@@ -151,7 +149,7 @@ test "a hint that needs a new fuse says so, and doesn't blow it" {
 
 // The left turn's current lifts the frame a little, and some of it strays through the tail bulbs.
 test "the ohmmeter shows LIVE for a tiny voltage, and keeps every suspect that has one" {
-  tab = open_job(jobs.numbered(:basic, each(3, 15)))
+  tab = open_trailer(:basic, each(3, 15))
   for target in ["Right turn switch", "Tail switch", "Replace the blown fuse", "Ohms"] {
     tab.click(target)
   }
@@ -164,7 +162,7 @@ test "the ohmmeter shows LIVE for a tiny voltage, and keeps every suspect that h
 }
 
 test "the ohmmeter reads between two live points that balance exactly" {
-  tab = open_job(jobs.numbered(:basic, 6))
+  tab = open_trailer(:basic, 6)
   tab.click("Ohms")
   tab.right_click("Junction, yellow")
   tab.click("Junction, green")

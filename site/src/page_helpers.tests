@@ -1,5 +1,5 @@
 import json
-import test_tabs { BrowserTab, css, open_tab }
+import test_tabs { BrowserTab, css, open_blank_tab }
 import ./circuit/faults { Fault, Level }
 import ./circuit/readings { Check, Reading, outcome_of }
 import ./rules/course { Course, Score }
@@ -36,10 +36,9 @@ pub fn answer(tab: BrowserTab, kind: Str, fault: Str) {
   tab.click("That's my answer")
 }
 
-pub fn skip_trailers(tab: BrowserTab, count: Int) {
-  for _ in 0..count {
-    for button in ["Name the fault", "Give up, and show me", "Next trailer"] { tab.click(button) }
-  }
+pub fn give_up(tab: BrowserTab) {
+  tab.click("Name the fault")
+  tab.click("Give up, and show me")
 }
 
 pub table slot_of(level: Level) -> Str {
@@ -47,18 +46,37 @@ pub table slot_of(level: Level) -> Str {
   :advanced => "advanced-course"
 }
 
-// Opens the first trailer that has this job. A saved course is on the one after its last score.
-pub fn open_job(job: Job, browser: Str = "tab") -> BrowserTab {
-  ending = Ending { fault: :broken(:strap), verdict: :gave_up }
-  var course = Course { level: job.level }
-  while jobs.numbered(job.level, course.trailer_number()) != job {
-    course.finished.push(Score { ending, checks: 0, useful_checks: 0 })
+pub data Screen { width: Int, height: Int, has_touch: Bool = false }
+
+pub const phone = Screen { width: 390, height: 844, has_touch: true }
+
+// Opens a trailer as it arrives. A newcomer, with nothing saved, is `open_tab("/")`.
+pub fn open_trailer(
+  level: Level,
+  number: Int,
+  screen: Screen? = none,
+  browser: Str = "tab",
+) -> BrowserTab {
+  tab = open_blank_tab(browser: browser)
+  if screen is some(chosen) {
+    if chosen.has_touch { tab.add_touch_screen() }
+    tab.resize(chosen.width, chosen.height)
   }
 
-  tab = open_tab("/", browser: browser)
-  tab.store(:local, slot_of(job.level), json.encode(course))
-  if job.level == :advanced { tab.click("Advanced") }
+  // A saved course is on the trailer after its last score.
+  ending = Ending { fault: :broken(:strap), verdict: :gave_up }
+  finished = List.filled(number - 1, Score { ending, checks: 0, useful_checks: 0 })
+  tab.store(:local, slot_of(level), json.encode(Course { level, finished }))
+  tab.store(:local, "chosen-course", "\{\"level\":\"{level.name}\"}")
+  tab.visit("/")
   tab
+}
+
+// Opens the first trailer that has this job.
+pub fn open_job(job: Job, browser: Str = "tab") -> BrowserTab {
+  var number = 1
+  while jobs.numbered(job.level, number) != job { number += 1 }
+  open_trailer(job.level, number, browser: browser)
 }
 
 // A page test is too slow for all 161 jobs. These are all of Basic's, and those of Advanced that
@@ -75,14 +93,6 @@ pub fn sample_jobs() -> List<Job> {
   }
 
   sample
-}
-
-pub fn open_trailer_with(fault: Fault, browser: Str = "tab") -> BrowserTab {
-  open_job(jobs.basic(fault), browser: browser)
-}
-
-pub fn open_advanced(trailer_number: Int) -> BrowserTab {
-  open_job(jobs.numbered(:advanced, trailer_number))
 }
 
 // The notebook's outcomes, newest first.

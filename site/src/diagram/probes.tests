@@ -1,5 +1,5 @@
-import test_tabs { css, open_blank_tab, wait }
-import ../page_helpers { probes }
+import test_tabs { css, wait }
+import ../page_helpers { Screen, open_trailer, probes }
 
 with test_tabs
 
@@ -11,10 +11,8 @@ fn handle_at(point: Point) -> Spot { spot(spot_of(point).x - 15.0, spot_of(point
 test "any pointer can drag either probe in any direction, and the diagram stays where it is" {
   set_time_limit(120s)
   (pointer, is_zoomed) = (each(Pointer.all), each(false, true))
-  tab = open_blank_tab()
-  if pointer == :finger { tab.add_touch_screen() }
-  tab.resize(820, 700)
-  tab.visit("/")
+  screen = Screen { width: 820, height: 700, has_touch: pointer == :finger }
+  tab = open_trailer(:basic, 1, screen: screen)
   diagram = css("#diagram")
   if is_zoomed { tab.click("Zoom in") }
   wait(1s)
@@ -45,10 +43,7 @@ test "any pointer can drag either probe in any direction, and the diagram stays 
 
 // On a phone that's held sideways, there's little else to scroll by.
 test "a finger that isn't on a probe still scrolls the page" {
-  tab = open_blank_tab()
-  tab.add_touch_screen()
-  tab.resize(844, 390)
-  tab.visit("/")
+  tab = open_trailer(:basic, 1, screen: Screen { width: 844, height: 390, has_touch: true })
   top = tab.bounding_box(css("#diagram")).y
   tab.finger_down(css("#diagram"), 800, 270)
   tab.finger_move(css("#diagram"), 800, 70)

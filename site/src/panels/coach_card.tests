@@ -3,8 +3,7 @@ import test_tabs { BrowserTab, css, open_tab }
 import ../circuit/faults { Fault, Level }
 import ../circuit/wiring { Connector, Point, Switch }
 import ../page_helpers {
-  answer, display, open_advanced, open_job, open_trailer_with, outcomes, par_line, probes,
-  skip_trailers, slot_of,
+  answer, display, open_job, open_trailer, outcomes, par_line, probes, slot_of,
 }
 import ../rules/course { Course }
 import ../rules/hunt { Hunt }
@@ -12,13 +11,6 @@ import ../rules/jobs { Job }
 import ../wording
 
 with test_tabs
-
-fn open_trailer(number: Int, clicks: [Str]) -> BrowserTab {
-  tab = open_tab("/")
-  skip_trailers(tab, number - 1)
-  for target in clicks { tab.click(target) }
-  tab
-}
 
 fn ask(tab: BrowserTab) {
   tab.click("Hint")
@@ -106,7 +98,8 @@ fn after(sentence: Str, mark: Str) -> Text {
 }
 
 test "a suggestion says to plug the trailer back in" {
-  tab = open_trailer(1, ["Trailer connector"])
+  tab = open_trailer(:basic, 1)
+  tab.click("Trailer connector")
   ask(tab)
   expect words(tab).starts_with("Plug the trailer back in. Read volts")
   follow_by_hand(tab)
@@ -116,7 +109,7 @@ test "a suggestion says to plug the trailer back in" {
 
 test "the steps follow the bench, while the check holds still" {
   check = "Read volts with red on Junction, yellow and black on Battery −."
-  tab = open_trailer(1, [])
+  tab = open_trailer(:basic, 1)
   ask(tab)
   expect words(tab) == check
   tab.click("Trailer connector")
@@ -127,7 +120,8 @@ test "the steps follow the bench, while the check holds still" {
 }
 
 test "a suggestion says to plug a lamp back in" {
-  tab = open_trailer(2, ["Left lamp connector"])
+  tab = open_trailer(:basic, 2)
+  tab.click("Left lamp connector")
   ask(tab)
   expect words(tab).starts_with("Plug the left lamp back in. Read volts")
   follow_by_hand(tab)
@@ -136,7 +130,8 @@ test "a suggestion says to plug a lamp back in" {
 }
 
 test "a lamp that the check doesn't need stays unplugged" {
-  tab = open_trailer(2, ["Right lamp connector"])
+  tab = open_trailer(:basic, 2)
+  tab.click("Right lamp connector")
   ask(tab)
   expect tab.has_text(css(".coach"), "All switches on, right lamp unplugged")
   expect not words(tab).contains("back in")
@@ -147,7 +142,8 @@ test "a lamp that the check doesn't need stays unplugged" {
 }
 
 test "the fuse is replaced once the rest of the bench is ready" {
-  tab = open_trailer(3, ["Right lamp connector"])
+  tab = open_trailer(:basic, 3)
+  tab.click("Right lamp connector")
   ask(tab)
   expect words(tab)
     .starts_with("Turn all the switches off. Plug the right lamp back in. Replace the fuse.")
@@ -157,7 +153,8 @@ test "the fuse is replaced once the rest of the bench is ready" {
 }
 
 test "the switches go off before a short is plugged back in" {
-  tab = open_trailer(3, ["Trailer connector", "Replace the blown fuse"])
+  tab = open_trailer(:basic, 3)
+  for target in ["Trailer connector", "Replace the blown fuse"] { tab.click(target) }
   ask(tab)
   expect words(tab).starts_with("Turn all the switches off. Plug the trailer back in.")
   follow_by_hand(tab)
@@ -165,7 +162,8 @@ test "the switches go off before a short is plugged back in" {
 }
 
 test "a check that counted on a blown fuse gives way once a new one holds" {
-  tab = open_trailer(3, ["Trailer connector"])
+  tab = open_trailer(:basic, 3)
+  tab.click("Trailer connector")
   ask(tab)
   always(
     () => tab.has_text(css(".coach"), "fuse blown") != is_fuse_good(tab),
@@ -177,14 +175,15 @@ test "a check that counted on a blown fuse gives way once a new one holds" {
   expect is_fuse_good(tab)
   expect display(tab) == "0.1 Ω" and suspects_left(tab) == 3
 
-  tab.store(:local, "course", none)
-  asked_later = open_trailer(3, ["Trailer connector", "Replace the blown fuse"])
+  asked_later = open_trailer(:basic, 3)
+  for target in ["Trailer connector", "Replace the blown fuse"] { asked_later.click(target) }
   ask(asked_later)
   expect renewed == asked_later.texts(css(".coach"))
 }
 
 test "a fuse that blows at once changes no check, and the check that takes over holds still" {
-  tab = open_trailer(3, ["Trailer connector"])
+  tab = open_trailer(:basic, 3)
+  tab.click("Trailer connector")
   ask(tab)
   for target in ["Trailer connector", "Replace the blown fuse"] { tab.click(target) }
   expect words(tab).starts_with("Unplug the trailer.") and not words(tab).contains("fuse")
@@ -205,7 +204,7 @@ test "a fuse that blows at once changes no check, and the check that takes over 
 
 test "the black probe is moved before the red one touches down and takes the reading" {
   check = "Read volts with red on Junction, yellow and black on Battery −."
-  tab = open_trailer(1, [])
+  tab = open_trailer(:basic, 1)
   ask(tab)
   tab.right_click("Battery +")
   expect words(tab) == "Move the black probe to Battery −. {check}"
@@ -216,7 +215,7 @@ test "the black probe is moved before the red one touches down and takes the rea
 }
 
 test "a suggestion says to turn the dial, after the bench's steps and before the black probe" {
-  tab = open_advanced(2)
+  tab = open_trailer(:advanced, 2)
   ask(tab)
   expect tab.texts(css(".suggestion li")) == [
     "Turn the tail switch off.",
@@ -235,7 +234,7 @@ test "a suggestion says to turn the dial, after the bench's steps and before the
 
 test "the dial's step shows only while the dial is wrong" {
   check = "Read volts with red on Left ground lug and black on Battery −."
-  tab = open_trailer(2, [])
+  tab = open_trailer(:basic, 2)
   ask(tab)
   listed = tab.texts(css(".branches li"))
   expect words(tab) == check
@@ -251,7 +250,7 @@ test "the dial's step shows only while the dial is wrong" {
 
 // The switch feed is live with every switch off, so an ohmmeter is no use across a switch.
 test "a suggestion doesn't put the ohmmeter across a live switch" {
-  tab = open_trailer_with(:broken(:right_switch))
+  tab = open_job(jobs.basic(:broken(:right_switch)))
   tab.click("Plug, green")
   for switch in Switch.all { tab.click("{switch.label} switch") }
   ask(tab)
@@ -324,7 +323,7 @@ test "on any bench, a suggestion's words lead to an outcome that it lists, and n
 
 // Basic's second trailer starts with a reading of volts, and Advanced's with one of ohms.
 test "however the meter is set, a suggestion's words cost one check" {
-  tab = open_job(jobs.numbered(each(Level.all), 2))
+  tab = open_trailer(each(Level.all), 2)
   ask(tab)
   for one in [Fiddle.move_black(:frame), :choose_ohms, :pick_up_black] {
     if each(false, true) { fiddle(tab, [one]) }

@@ -1,5 +1,5 @@
-import test_tabs { css, open_blank_tab, open_tab, wait }
-import ../page_helpers { marked }
+import test_tabs { css, open_tab, wait }
+import ../page_helpers { Screen, marked, open_trailer }
 
 with test_tabs
 
@@ -32,11 +32,8 @@ test "each kind of fault has a symbol of its own" {
 
 test "on a phone or a desktop, every kind is in view and each new fault can be tapped" {
   set_time_limit(120s)
-  tab = open_blank_tab()
-  tab.add_touch_screen()
   width = each(320, 390, 1400)
-  tab.resize(width, 800)
-  tab.visit("/")
+  tab = open_trailer(:basic, 1, screen: Screen { width, height: 800, has_touch: true })
   for target in ["Advanced", "Name the fault"] { tab.tap(target) }
   expect not tab.overflows_horizontally(css("html"))
   expect not tab.overflows_horizontally(css("[aria-label='Kind of fault']"))

@@ -1,11 +1,11 @@
-import test_tabs { BrowserTab, css, open_blank_tab }
-import ../circuit/faults { Fault }
-import ../page_helpers { answer, display, open_job, outcomes, par_line, skip_trailers, suspects }
+import test_tabs { BrowserTab, css }
+import ../circuit/faults { Fault, Level }
+import ../page_helpers {
+  Screen, answer, display, give_up, open_job, open_trailer, outcomes, par_line, suspects,
+}
 import ../rules/jobs
 
 with test_tabs
-
-fn open_basic(trailer_number: Int) -> BrowserTab { open_job(jobs.numbered(:basic, trailer_number)) }
 
 // The replay's verdict, and then what it says of par.
 fn ending(tab: BrowserTab) -> List<Text> { tab.texts(css(".verdict")) + par_line(tab) }
@@ -19,23 +19,20 @@ fn follow_suggestions(tab: BrowserTab, count: Int) {
 }
 
 test "a trailer shows its par as soon as it arrives" {
-  (job, line) = each(
-    (jobs.numbered(:basic, 1), "Par: 3 checks"),
-    (jobs.numbered(:basic, 2), "Par: 1 check"),
-    (jobs.numbered(:basic, 6), "Par: 2 checks"),
-    (jobs.numbered(:advanced, 1), "Par: 4 checks"),
-    (jobs.numbered(:advanced, 4), "Par: 1 check"),
-    (jobs.numbered(:advanced, 89), "Par: 0 checks"),
+  (level, number, line) = each(
+    (Level.basic, 1, "Par: 3 checks"),
+    (Level.basic, 2, "Par: 1 check"),
+    (Level.basic, 6, "Par: 2 checks"),
+    (Level.advanced, 1, "Par: 4 checks"),
+    (Level.advanced, 4, "Par: 1 check"),
+    (Level.advanced, 89, "Par: 0 checks"),
   )
 
-  expect par_line(open_job(job)) == [line]
+  expect par_line(open_trailer(level, number)) == [line]
 }
 
 test "on a phone or a desktop, par is one line just under the complaint, with no scrolling" {
-  tab = open_blank_tab()
-  tab.resize(each(320, 1400), 600)
-  tab.visit("/")
-  tab.click(each("Basic", "Advanced"))
+  tab = open_trailer(each(Level.all), 1, screen: Screen { width: each(320, 1400), height: 600 })
   (complaint, line) = (tab.bounding_box(css("aside h2")), tab.bounding_box(css(".par")))
   expect 0.0 <= line.y - (complaint.y + complaint.height) < 12.0
   expect 0.0 < line.height < 30.0 and line.y + line.height < 600.0
@@ -43,7 +40,7 @@ test "on a phone or a desktop, par is one line just under the complaint, with no
 }
 
 test "one check on a par of one is on par" {
-  tab = open_basic(2)
+  tab = open_trailer(:basic, 2)
   tab.click("Left ground lug")
   expect display(tab) == "5.69 V"
   answer(tab, "Corroded ground", "Corroded left ground bolt")
@@ -51,7 +48,7 @@ test "one check on a par of one is on par" {
 }
 
 test "checks that were no help count against par" {
-  tab = open_basic(2)
+  tab = open_trailer(:basic, 2)
   for point in ["Battery +", "Frame", "Left ground lug"] {
     tab.click(point)
     expect par_line(tab) == ["Par: 1 check"]
@@ -63,7 +60,7 @@ test "checks that were no help count against par" {
 }
 
 test "par can be beaten, and stays as it was with one suspect left or after a reload" {
-  tab = open_basic(6)
+  tab = open_trailer(:basic, 6)
   tab.click("Socket, white")
   expect display(tab) == "7.76 V" and suspects(tab).size == 1
   tab.reload()
@@ -79,7 +76,7 @@ test "par can be beaten, and stays as it was with one suspect left or after a re
 }
 
 test "following two suggestions on a par of two is on par" {
-  tab = open_basic(6)
+  tab = open_trailer(:basic, 6)
   follow_suggestions(tab, 2)
   answer(tab, "Corroded ground", "Corroded negative cable")
   expect ending(tab) == ["Found and proved", "Par: 2 checks", "On par"]
@@ -89,23 +86,21 @@ test "a guess, right or wrong, gets the par alone" {
   (named, verdict) =
     each(("Corroded negative cable", "Right, but lucky"), ("Corroded hinge strap", "Missed"))
 
-  tab = open_basic(6)
+  tab = open_trailer(:basic, 6)
   answer(tab, "Corroded ground", named)
   expect ending(tab) == [verdict, "Par: 2 checks"]
 }
 
 test "giving up gets the par alone, even with one suspect left" {
-  tab = open_basic(6)
+  tab = open_trailer(:basic, 6)
   follow_suggestions(tab, each(0, 2))
-  for target in ["Name the fault", "Give up, and show me"] { tab.click(target) }
+  give_up(tab)
   expect ending(tab) == ["Gave up", "Par: 2 checks"]
 }
 
 test "each course's trailer keeps its own par" {
-  tab = open_basic(6)
-  tab.click("Advanced")
-  skip_trailers(tab, 3)
-  tab.click("Basic")
+  open_trailer(:advanced, 4).close()
+  tab = open_trailer(:basic, 6)
   expect par_line(tab) == ["Par: 2 checks"]
   tab.click("Advanced")
   expect par_line(tab) == ["Par: 1 check"]
@@ -118,7 +113,7 @@ test "each course's trailer keeps its own par" {
 }
 
 test "a complaint that leaves one suspect is on par with no checks" {
-  tab = open_job(jobs.numbered(:advanced, 89))
+  tab = open_trailer(:advanced, 89)
   expect tab.texts(css("aside h2, hgroup b"))
     == ["Left turn bright when it should be off", "the right turn switch"]
   answer(tab, "Wires touching", "Green and yellow harness wires touching")
@@ -139,7 +134,7 @@ test "two faults with one complaint share a par, though the coach finds one of t
 }
 
 test "a replay that was saved before there was a par gets one" {
-  tab = open_basic(1)
+  tab = open_trailer(:basic, 1)
   moves = `{"measure":["volts","junction_left","battery_minus"]},`
     + `{"measure":["volts","left_turn_harness","battery_minus"]},`
     + `{"accuse":{"broken":"yellow_rear"}}`
@@ -149,7 +144,7 @@ test "a replay that was saved before there was a par gets one" {
 }
 
 test "the field guide explains par" {
-  tab = open_basic(1)
+  tab = open_trailer(:basic, 1)
   tab.click("Field guide")
   expect tab.texts(css(".guide h3")).has("Par")
   expect tab.has_text(css(".guide"), "Par is the most checks that it takes to prove a fault")
