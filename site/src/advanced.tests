@@ -1,7 +1,9 @@
 // Whole hunts in the Advanced course. The figures for its first five trailers are the owner's.
 import test_tabs { BrowserTab, css }
 import ./circuit/faults { Fault, Pair }
-import ./page_helpers { answer, display, lamps, open_job, open_trailer, outcomes, suspects }
+import ./page_helpers {
+  answer, display, lamps, open_job, open_trailer, outcomes, suspects, verdict,
+}
 import ./rules/jobs
 
 with test_tabs
@@ -18,8 +20,6 @@ fn read(tab: BrowserTab, red: Str, black: Str) -> Text {
   tab.click(red)
   display(tab)
 }
-
-fn verdict(tab: BrowserTab) -> List<Text> { tab.texts(css(".verdict, .explanation")) }
 
 test "trailer 1: three drops find a corroded lamp pin" {
   tab = open_trailer(:advanced, 1)

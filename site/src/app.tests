@@ -1,5 +1,7 @@
 import test_tabs { BrowserTab, css, open_tab, wait }
-import ./page_helpers { Screen, answer, display, give_up, lamps, open_trailer, par_line, probes }
+import ./page_helpers {
+  Screen, answer, display, give_up, lamps, open_trailer, outcomes, par_line, probes,
+}
 
 with test_tabs
 
@@ -103,7 +105,7 @@ test "a reload keeps the hunt, and doesn't allow a second answer" {
   tab.click("Junction, yellow")
   tab.click("Tail switch")
   tab.reload()
-  expect tab.texts(css(".notebook .outcome")) == ["12.51 V"]
+  expect outcomes(tab) == ["12.51 V"]
   expect lamps(tab) == "bright dark dark dark"
   answer(tab, "Break", "Broken left turn bulb")
   tab.reload()
@@ -148,7 +150,7 @@ test "a short blows each new fuse until it's unplugged" {
   tab.click("Right lamp connector")
   tab.click("Replace the blown fuse")
   expect lamps(tab) == "dark dark bright bright"
-  expect tab.texts(css(".notebook .outcome")) == ["Every bulb as it should be", "The fuse blows"]
+  expect outcomes(tab) == ["Every bulb as it should be", "The fuse blows"]
 }
 
 test "a click in a tab that's behind doesn't blow the fuse that another has just put in" {
@@ -173,7 +175,7 @@ test "a saved hunt opens as it was left, even if one of its moves says that a go
   fresh = tab.stored(:local, "course") else panic("nothing was saved")
   tab.store(:local, "course", fresh.replace(`"moves":[]`, `"moves":[` + moves + "]"))
   tab.reload()
-  expect tab.texts(css(".notebook .outcome")) == ["0.1 Ω"]
+  expect outcomes(tab) == ["0.1 Ω"]
   expect tab.texts(css(".notebook .setup")) == ["All switches on, trailer unplugged, fuse blown"]
 }
 
@@ -218,7 +220,7 @@ test "a hunt can be played when nothing can be saved" {
   tab.set_storage_full(true)
   tab.click("Junction, yellow")
   tab.click("Left harness end, yellow")
-  expect tab.texts(css(".notebook .outcome")) == ["0.10 V", "12.51 V"]
+  expect outcomes(tab) == ["0.10 V", "12.51 V"]
 }
 
 test "the logbook lists each finished trailer once, newest first" {

@@ -2,13 +2,11 @@ import test_tabs { BrowserTab, css, open_tab, wait }
 import ./circuit/faults { Pair }
 import ./circuit/wiring { Bulb, Switch }
 import ./page_helpers {
-  answer, display, give_up, lamps, marked, open_job, open_trailer, sample_jobs,
+  answer, display, give_up, lamps, marked, open_job, open_trailer, sample_jobs, verdict,
 }
 import ./rules/jobs
 
 with test_tabs
-
-fn verdict(tab: BrowserTab) -> List<Text> { tab.texts(css(".verdict, .explanation")) }
 
 test "an answer that the readings pin down is proved" {
   tab = open_tab("/")

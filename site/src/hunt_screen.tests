@@ -10,7 +10,7 @@ test "the notebook lists each reading once, newest first" {
   tab.click("Junction, yellow")
   tab.click("Trailer connector")
   tab.click("Battery +")
-  expect tab.texts(css(".notebook .outcome")) == ["12.60 V", "12.51 V"]
+  expect outcomes(tab) == ["12.60 V", "12.51 V"]
   expect tab.texts(css(".notebook .method"))
     == ["Battery + → Battery −", "Junction, yellow → Battery −"]
   expect tab.texts(css(".notebook .setup"))
@@ -127,7 +127,7 @@ test "the field guide's way finds a short" {
     tab.click(target)
   }
 
-  expect tab.texts(css(".notebook .outcome")) == ["24.1 Ω", "0.1 Ω", "6.1 Ω"]
+  expect outcomes(tab) == ["24.1 Ω", "0.1 Ω", "6.1 Ω"]
   answer(tab, "Short", "Shorted right brown pigtail")
   expect tab.is_visible("Found and proved")
 }

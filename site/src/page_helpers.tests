@@ -80,15 +80,15 @@ pub fn open_job(job: Job, browser: Str = "tab") -> BrowserTab {
 }
 
 // A page test is too slow for all 161 jobs. These are all of Basic's, and those of Advanced that
-// are the first to have one of the new faults, or a complaint.
+// are the first to have a complaint, or a fault that Basic doesn't teach.
 pub fn sample_jobs() -> List<Job> {
-  var sample = jobs.of_level(:basic), new_faults = Set<Fault>(), complaints = Set<Reading>()
+  var sample = jobs.of_level(:basic), faults_met = Set<Fault>(), complaints = Set<Reading>()
   for job in jobs.of_level(:advanced) {
     check = Check { setup: job.arrival, method: :look }
     complaint = Reading { check, outcome: outcome_of(job.fault, check) }
-    is_new_fault = not Level.basic.teaches(job.fault.kind()) and not new_faults.has(job.fault)
-    if is_new_fault or not complaints.has(complaint) { sample.push(job) }
-    new_faults.add(job.fault)
+    is_first_meeting = not Level.basic.teaches(job.fault.kind()) and not faults_met.has(job.fault)
+    if is_first_meeting or not complaints.has(complaint) { sample.push(job) }
+    faults_met.add(job.fault)
     complaints.add(complaint)
   }
 
@@ -97,6 +97,9 @@ pub fn sample_jobs() -> List<Job> {
 
 // The notebook's outcomes, newest first.
 pub fn outcomes(tab: BrowserTab) -> List<Text> { tab.texts(css(".notebook .outcome")) }
+
+// The replay's verdict, and then its explanation.
+pub fn verdict(tab: BrowserTab) -> List<Text> { tab.texts(css(".verdict, .explanation")) }
 
 // The par that's shown, and then how he did against it, if that's said.
 pub fn par_line(tab: BrowserTab) -> List<Text> { tab.texts(css(".par span")) }

@@ -7,20 +7,12 @@ import ./circuit/model { Model }
 import ./circuit/readings { Check, Method, Mode, Outcome, Reading, agree }
 import ./circuit/setup { Setup }
 import ./circuit/wiring { Bulb, Connector, Point, Switch }
-import ./page_helpers { display, lamps, marked, open_job, par_line, sample_jobs }
+import ./clicks { Click, make }
+import ./page_helpers { display, lamps, marked, open_job, outcomes, par_line, sample_jobs }
 import ./rules/jobs { Job }
 import ./wording
 
 with test_tabs
-
-type Click =
-  | flip(Switch)
-  | toggle(Connector)
-  | replace_fuse
-  | move_black(Point)
-  | touch_red(Point)
-  | turn_to(Mode)
-  | press_read
 
 // Each fault gets its own series of clicks.
 fn clicks_for(fault: Fault, count: Size) -> List<Click> {
@@ -30,22 +22,10 @@ fn clicks_for(fault: Fault, count: Size) -> List<Click> {
     2 | 3 => Click.toggle(Connector.all[dice.below(3)])
     4 => Click.replace_fuse
     5 => Click.move_black(Point.all[dice.below(Point.all.size)])
-    6 | 7 => Click.touch_red(Point.all[dice.below(Point.all.size)])
+    6 | 7 => Click.touch(Point.all[dice.below(Point.all.size)])
     8 => Click.turn_to(Mode.all[dice.below(2)])
     else => Click.press_read
   })
-}
-
-fn make(click: Click, tab: BrowserTab) {
-  match click {
-    :flip(switch) => tab.click("{switch.label} switch")
-    :toggle(connector) => tab.click("{connector.label} connector")
-    :replace_fuse => if tab.is_visible("Blown!") { tab.click("Replace the blown fuse") }
-    :move_black(point) => tab.right_click(point.label)
-    :touch_red(point) => tab.click(point.label)
-    :turn_to(mode) => tab.click(if mode == :volts { "Volts" } else { "Ohms" })
-    :press_read => if tab.is_enabled("Read") { tab.click("Read") }
-  }
 }
 
 // He goes by README.md, and uses none of the code in rules/ or state/.
@@ -71,13 +51,14 @@ fn Onlooker.watch(edit self, click: Click) {
     :toggle(connector) => @bench = @bench.toggling(connector)
     :replace_fuse => @bench.is_fuse_blown = false
     :move_black(point) => @black = point
-    :touch_red(point) => @red = point
+    :touch(point) => @red = point
     :turn_to(mode) => @mode = mode
+    :pick_up_black => panic("clicks_for always leaves red in hand")
     :press_read => {}
   }
 
   if click is :flip(_) | :toggle(_) | :replace_fuse { @see(:look) }
-  if click is :touch_red(_) | :press_read and @hookup() is some(method) { @see(method) }
+  if click is :touch(_) | :press_read and @hookup() is some(method) { @see(method) }
 }
 
 fn Onlooker.hookup(self) -> Method? { :meter(@mode, try @red, @black) }
@@ -116,7 +97,7 @@ fn expect_bench(tab: BrowserTab, onlooker: Onlooker) {
 fn expect_notebook(tab: BrowserTab, notes: [Reading]) {
   checks = notes[1..].reversed()
   expect tab.texts(css("aside h2")) == [wording.reading_text(notes[0])]
-  expect tab.texts(css(".notebook .outcome")) == checks.map(one => wording.reading_text(one))
+  expect outcomes(tab) == checks.map(one => wording.reading_text(one))
   expect tab.texts(css(".notebook .method"))
     == checks.map(one => wording.method_text(one.check.method))
   expect tab.texts(css(".notebook .setup"))
@@ -130,7 +111,7 @@ test "with any fault, the bench, the notebook and the suspects follow just what 
   var onlooker = Onlooker(job)
   par = par_line(tab)
   for click in clicks_for(job.fault, 16) {
-    make(click, tab)
+    make(tab, [click])
     onlooker.watch(click)
     expect_bench(tab, onlooker)
     expect_notebook(tab, onlooker.notes)
@@ -195,7 +176,7 @@ test "two faults that have given the same readings show the same page, hints and
     // A click that would tell them apart is left out.
     if next[0].notes != next[1].notes { continue }
     twins = next
-    for tab in [one, other] { make(click, tab) }
+    for tab in [one, other] { make(tab, [click]) }
     expect view_of(one) == view_of(other)
   }
 

@@ -10,7 +10,7 @@ test "every part but a bulb can corrode, as a feed or as a ground" {
   expect corroding == Part.all.filter(part => not part.label.ends_with("bulb"))
 }
 
-test "the new faults are named for their parts and wires" {
+test "corroded feeds and touching wires are named for their parts and wires" {
   expect Fault.corroded_feed(:left_turn_pin).label() == "Corroded left yellow lamp pin"
   expect of_kind(:touching).map(fault => fault.label()) == [
     "Green and brown harness wires touching",

@@ -8,7 +8,7 @@ fn network_of(links: [(Node, Node, Ohms)]) -> Network {
   }
 }
 
-fn is_near(found: F64?, expected: F64) -> Bool {
+pub fn is_near(found: F64?, expected: F64) -> Bool {
   found is some(value) and (value - expected).abs() < 0.000001
 }
 

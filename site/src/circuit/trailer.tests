@@ -1,5 +1,6 @@
 // The expected figures here are worked out by hand, from Ohm's law and the table of parts.
 import ./model { Model }
+import ./network { is_near }
 import ./setup { all_off, all_on, every_setup }
 
 const left_turn_on = all_off.flipping(:left_turn)
@@ -9,10 +10,6 @@ const left_turn_alone = left_turn_on.toggling(:right_lamp)
 
 // Round the left turn circuit, there are 0.12 Ω before the bulb, 6 Ω in it and 0.045 Ω after it.
 const loop_ohms = 6.165
-
-fn is_near(found: F64?, expected: F64) -> Bool {
-  found is some(value) and (value - expected).abs() < 0.000001
-}
 
 test "a sound circuit puts nearly all of the battery across its bulb" {
   trailer = Trailer(:broken(:right_turn_bulb), left_turn_alone)

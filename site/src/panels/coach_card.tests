@@ -2,6 +2,7 @@ import json
 import test_tabs { BrowserTab, css, open_tab }
 import ../circuit/faults { Fault, Level }
 import ../circuit/wiring { Connector, Point, Switch }
+import ../clicks { Click, make }
 import ../page_helpers {
   answer, display, open_job, open_trailer, outcomes, par_line, probes, slot_of,
 }
@@ -211,7 +212,7 @@ test "the black probe is moved before the red one touches down and takes the rea
   tab.right_click("Battery −")
   expect words(tab) == check
   tab.click("Junction, yellow")
-  expect tab.texts(css(".notebook .outcome")) == ["12.51 V"]
+  expect outcomes(tab) == ["12.51 V"]
 }
 
 test "a suggestion says to turn the dial, after the bench's steps and before the black probe" {
@@ -274,34 +275,11 @@ test "a suggestion may be to try another switch, and lists what the lamps would 
     "Right turn dead would fit 7 of them.",
   ]
   tab.click("Do it for me")
-  expect tab.texts(css(".notebook .outcome")) == ["Right turn dead"] and suspects_left(tab) == 7
+  expect outcomes(tab) == ["Right turn dead"] and suspects_left(tab) == 7
 }
-
-type Fiddle =
-  | flip(Switch)
-  | toggle(Connector)
-  | replace_fuse
-  | move_black(Point)
-  | touch_red(Point)
-  | choose_ohms
-  | pick_up_black
 
 // Seven clicks are enough to get any setup.
-type Fiddles = List<Fiddle> where it.size <= 7
-
-fn fiddle(tab: BrowserTab, fiddles: [Fiddle]) {
-  for one in fiddles {
-    match one {
-      :flip(switch) => tab.click("{switch.label} switch")
-      :toggle(connector) => tab.click("{connector.label} connector")
-      :replace_fuse => if not is_fuse_good(tab) { tab.click("Replace the blown fuse") }
-      :move_black(point) => tab.right_click(point.label)
-      :touch_red(point) => tab.click(point.label)
-      :choose_ohms => tab.click("Ohms")
-      :pick_up_black => tab.click(css(".lead-black"))
-    }
-  }
-}
+type Clicks = List<Click> where it.size <= 7
 
 // "About" allows half a volt or one ohm.
 fn is_about(shown: Str, listed: Str) -> Bool {
@@ -313,8 +291,8 @@ fn is_about(shown: Str, listed: Str) -> Bool {
 test "on any bench, a suggestion's words lead to an outcome that it lists, and narrow the search" (
   level: Level,
   pick: u8,
-  before_asking: Fiddles,
-  after_asking: Fiddles,
+  before_asking: Clicks,
+  after_asking: Clicks,
 ) {
   set_time_limit(120s)
   choices = jobs.of_level(level)
@@ -325,8 +303,8 @@ test "on any bench, a suggestion's words lead to an outcome that it lists, and n
 test "however the meter is set, a suggestion's words cost one check" {
   tab = open_trailer(each(Level.all), 2)
   ask(tab)
-  for one in [Fiddle.move_black(:frame), :choose_ohms, :pick_up_black] {
-    if each(false, true) { fiddle(tab, [one]) }
+  for one in [Click.move_black(:frame), :turn_to(:ohms), :pick_up_black] {
+    if each(false, true) { make(tab, [one]) }
   }
 
   suspects = suspects_left(tab)
@@ -346,13 +324,13 @@ test "the words hold good on benches where they've gone wrong before" {
 }
 
 // Follows one suggestion after another by hand, until the fault is found.
-fn expect_good_advice(job: Job, before_asking: [Fiddle], after_asking: [Fiddle]) {
+fn expect_good_advice(job: Job, before_asking: [Click], after_asking: [Click]) {
   tab = open_job(job)
-  fiddle(tab, before_asking)
+  make(tab, before_asking)
   while suspects_left(tab) > 1 {
     suspects = suspects_left(tab)
     ask(tab)
-    fiddle(tab, after_asking)
+    make(tab, after_asking)
     if suspects_left(tab) < suspects { continue }
 
     listed = tab.texts(css(".branches b"))
@@ -368,12 +346,12 @@ fn expect_good_advice(job: Job, before_asking: [Fiddle], after_asking: [Fiddle])
 test "\"Do it for me\" leaves the bench, the meter and the notebook as following the words does" {
   job = jobs.numbered(each(Level.all), each(1..=3))
   pulled = each(Connector.all)
-  then = each(Fiddle.flip(:tail), :toggle(:trailer), :toggle(:left_lamp), :replace_fuse)
+  then = each(Click.flip(:tail), :toggle(:trailer), :toggle(:left_lamp), :replace_fuse)
   (by_hand, helped) = (open_job(job), open_job(job, browser: "other"))
   for tab in [by_hand, helped] {
-    fiddle(tab, [:toggle(pulled)])
+    make(tab, [:toggle(pulled)])
     ask(tab)
-    fiddle(tab, [then])
+    make(tab, [then])
   }
 
   if not helped.is_visible("Do it for me") { return }

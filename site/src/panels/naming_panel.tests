@@ -3,7 +3,7 @@ import ../page_helpers { Screen, marked, open_trailer }
 
 with test_tabs
 
-test "the list and the diagram offer every fault of a new kind, whichever are suspects" {
+test "the list and the diagram offer every corroded feed and touching pair, suspect or not" {
   (kind, count) = each((Kind.corroded_feed, 23), (Kind.touching, 5))
   tab = open_tab("/")
   for target in ["Advanced", "Name the fault", kind.label] { tab.click(target) }
@@ -30,7 +30,7 @@ test "each kind of fault has a symbol of its own" {
   expect symbols.size == 5
 }
 
-test "on a phone or a desktop, every kind is in view and each new fault can be tapped" {
+test "on a phone or a desktop, every kind is in view and each Advanced-only fault can be tapped" {
   set_time_limit(120s)
   width = each(320, 390, 1400)
   tab = open_trailer(:basic, 1, screen: Screen { width, height: 800, has_touch: true })
