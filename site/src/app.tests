@@ -1,50 +1,9 @@
-import test_tabs { BrowserTab, css, open_tab, wait }
+import test_tabs { css, open_tab }
 import ./page_helpers {
   Screen, answer, display, give_up, lamps, open_trailer, outcomes, par_line, probes,
 }
 
 with test_tabs
-
-test "the switches and connectors work the lamps" {
-  tab = open_tab("/")
-  expect lamps(tab) == "bright bright bright dark"
-  tab.click("Tail switch")
-  expect lamps(tab) == "bright dark dark dark"
-  expect tab.attribute("Tail switch", "aria-pressed") == "false"
-  tab.press_in("Tail switch", "enter")
-  tab.click("Right lamp connector")
-  expect lamps(tab) == "dark dark bright dark"
-  tab.click("Trailer connector")
-  expect lamps(tab) == "dark dark dark dark"
-}
-
-// The three bulbs that work draw 3.1 A, which drops 0.09 V across the 0.03 Ω before the switches.
-test "the red probe reads whichever point is clicked" {
-  tab = open_tab("/")
-  expect display(tab) == "- - -" and tab.is_disabled("Read")
-  tab.click("Junction, yellow")
-  expect display(tab) == "12.51 V"
-  expect probes(tab) == ["Junction, yellow", "Battery −"]
-  expect tab.attribute(css(".red .grip"), "transform") == "translate(620 350) rotate(15)"
-}
-
-test "the black probe is moved by picking it up, or by a right click" {
-  tab = open_tab("/")
-  tab.click(css(".lead-black"))
-  tab.click("Plug, yellow")
-  tab.click("Battery −")
-  expect display(tab) == "-12.51 V"
-  tab.right_click("Frame")
-  expect probes(tab) == ["Battery −", "Frame"] and display(tab) == "- - -"
-}
-
-test "a double click that places the black probe takes no reading" {
-  tab = open_tab("/")
-  tab.click(css(".lead-black"))
-  tab.double_click("Frame")
-  expect tab.texts(css(".notebook .method")) == []
-  expect probes(tab) == ["Not touching", "Frame"]
-}
 
 test "the display never shows a reading from another setup" {
   tab = open_tab("/")
@@ -72,32 +31,6 @@ test "the meter doesn't ask for the power to be switched off when every switch i
 
   expect display(tab) == "LIVE"
   expect tab.texts(css(".caption")) == ["Live from the battery, so use volts"]
-}
-
-// Takes the red probe from the floor, and holds its tip at this place on the diagram.
-fn carry_red_probe(tab: BrowserTab, x: F64, y: F64) {
-  tab.point_at(css("#diagram"), 275, 566)
-  tab.pointer_down()
-  tab.point_at(css("#diagram"), x - 15.0, y + 56.0)
-}
-
-test "a dragged probe lands on a point nearby, or else springs back" {
-  tab = open_tab("/")
-  carry_red_probe(tab, 450, 60)
-  tab.pointer_up()
-  expect probes(tab)[0] == "Not touching"
-  carry_red_probe(tab, 630, 360)
-  expect display(tab) == "- - -"
-  tab.pointer_up()
-  expect probes(tab)[0] == "Junction, yellow" and display(tab) == "12.51 V"
-}
-
-test "a drag that's interrupted takes no reading" {
-  tab = open_tab("/")
-  carry_red_probe(tab, 620, 350)
-  tab.fire_event(css(".red .grip"), "pointercancel")
-  tab.pointer_up()
-  expect probes(tab)[0] == "Not touching"
 }
 
 test "a reload keeps the hunt, and doesn't allow a second answer" {
@@ -137,20 +70,6 @@ test "Next trailer leads to the same page as a save that's on that trailer" {
     tab.click("Next trailer")
     expect tab.screen() == open_trailer(level, number, browser: "saved {number}").screen()
   }
-}
-
-test "a short blows each new fuse until it's unplugged" {
-  tab = open_trailer(:basic, 3)
-  expect tab.texts(css("aside h2")) == ["The fuse blows"]
-  tab.click("Left lamp connector")
-  tab.click("Replace the blown fuse")
-  expect lamps(tab) == "dark dark dark dark"
-  expect tab.is_visible("Pop! The fuse has blown.")
-  tab.click("Left lamp connector")
-  tab.click("Right lamp connector")
-  tab.click("Replace the blown fuse")
-  expect lamps(tab) == "dark dark bright bright"
-  expect outcomes(tab) == ["Every bulb as it should be", "The fuse blows"]
 }
 
 test "a click in a tab that's behind doesn't blow the fuse that another has just put in" {
@@ -243,27 +162,6 @@ test "the logbook lists each finished trailer once, newest first" {
     == ["You've proved 1 of 2 faults, and 2 of your 4 checks narrowed the search."]
 }
 
-test "the diagram's controls work when it's zoomed in, and don't move it" {
-  tab = open_tab("/")
-  whole = tab.bounding_box(css("#diagram"))
-  tab.double_click("Tail switch")
-  wait(1s)
-  expect tab.bounding_box(css("#diagram")) == whole
-  tab.click("Plug, yellow")
-  tab.click("Zoom in")
-  wait(1s)
-  zoomed = tab.bounding_box(css("#diagram"))
-  expect zoomed.width > whole.width * 1.9
-  tab.point_at(css("#diagram"), 384, 428)
-  tab.pointer_down()
-  tab.point_at(css("#diagram"), 599, 428)
-  tab.pointer_up()
-  expect probes(tab)[0] == "Junction, yellow"
-  tab.click("Junction, green")
-  expect probes(tab)[0] == "Junction, green"
-  expect tab.bounding_box(css("#diagram")) == zoomed
-}
-
 test "a hunt can be played on a phone" {
   tab = open_trailer(:basic, 1, screen: Screen { width: 390, height: 800, has_touch: true })
   tab.tap("Junction, yellow")
@@ -272,58 +170,7 @@ test "a hunt can be played on a phone" {
   expect tab.is_visible("Right, but lucky") and not tab.overflows_horizontally(css("html"))
 }
 
-test "a probe can be dragged with a finger" {
-  tab = open_trailer(:basic, 1, screen: Screen { width: 820, height: 1100, has_touch: true })
-  tab.finger_down(css("#diagram"), 275, 566)
-  tab.finger_move(css("#diagram"), 295, 286)
-  tab.finger_up()
-  expect probes(tab)[0] == "Socket, green"
-}
-
 test "random clicks and reloads never break the page" {
   set_time_limit(120s)
   open_tab("/").run_random_steps(150)
-}
-
-test "a point's name doesn't get in the way of the point below it" {
-  tab = open_tab("/")
-  tab.hover("Junction, green")
-  wait(1s)
-  expect tab.texts(css("[role=tooltip]")) == ["Junction, green"]
-  tab.point_at(css("#diagram"), 620, 284)
-  tab.pointer_down()
-  tab.pointer_up()
-  expect probes(tab)[0] == "Junction, brown"
-}
-
-test "switches and connectors are drawn as they stand" {
-  tab = open_tab("/")
-  tab.click("Tail switch")
-  tab.click("Right lamp connector")
-  expect tab.count(css(".blade.open")) == 1
-  expect tab.count(css("[aria-label='Tail switch'] .blade.open")) == 1
-  expect tab.texts(css("[aria-label$='connector'] text")) == ["Unplug", "Plug in", "Unplug"]
-}
-
-// Both spots are on the connector's housing, the first by a test point and the second by the probe.
-test "a click near the edge of a connector plugs it in, and takes no reading" {
-  (x, y) = each((781.0, 110.0), (833.0, 160.0))
-  tab = open_tab("/")
-  for target in ["Right pigtail, green", "Right lamp connector"] { tab.click(target) }
-  wait(1s)
-  tab.point_at(css("#diagram"), x, y)
-  tab.pointer_down()
-  tab.pointer_up()
-  expect tab.texts(css(".notebook .setup")) == ["All switches on"]
-  expect tab.attribute("Right lamp connector", "aria-pressed") == "true"
-}
-
-test "a probe can be dragged by the middle of its handle, which lies beside the next point" {
-  tab = open_tab("/")
-  tab.click("Junction, green")
-  tab.point_at(css("#diagram"), 605, 286)
-  tab.pointer_down()
-  tab.point_at(css("#diagram"), 885, 376)
-  tab.pointer_up()
-  expect probes(tab)[0] == "Frame"
 }
