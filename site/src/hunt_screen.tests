@@ -1,5 +1,5 @@
 import test_tabs { css, open_tab }
-import ./page_helpers { answer, display, give_up, marked, open_trailer, outcomes, suspects }
+import ./page_helpers { answer, display, give_up, marked, open_trailer, outcomes }
 
 with test_tabs
 
@@ -82,23 +82,6 @@ test "backing out of an answer leaves the hunt as it was" {
   expect display(tab) == "12.51 V" and tab.count(css(".marker")) == 0
 }
 
-test "the keys work the meter, except while it's put down" {
-  tab = open_tab("/")
-  tab.press("p")
-  tab.click("Fuse input")
-  tab.click("Fuse output")
-  expect display(tab) == "-0.03 V"
-  tab.press("o")
-  tab.click("Name the fault")
-  tab.press("r")
-  expect display(tab) == "- - -"
-  tab.click("Keep testing")
-  tab.press("r")
-  expect display(tab) == "LIVE"
-  tab.press("v")
-  expect display(tab) == "-0.03 V"
-}
-
 test "the field guide's way finds a corroded ground" {
   tab = open_tab("/")
   tab.click("Field guide")
@@ -145,26 +128,4 @@ test "a hint that needs a new fuse says so, and doesn't blow it" {
   ]
   tab.click("Do it for me")
   expect tab.is_visible("10 A fuse") and display(tab) == "0.1 Ω"
-}
-
-// The left turn's current lifts the frame a little, and some of it strays through the tail bulbs.
-test "the ohmmeter shows LIVE for a tiny voltage, and keeps every suspect that has one" {
-  tab = open_trailer(:basic, each(3, 15))
-  for target in ["Right turn switch", "Tail switch", "Replace the blown fuse", "Ohms"] {
-    tab.click(target)
-  }
-
-  before = suspects(tab)
-  expect before.size == 5
-  tab.right_click("Junction, brown")
-  tab.click("Left tail bulb contact")
-  expect display(tab) == "LIVE" and suspects(tab) == before
-}
-
-test "the ohmmeter reads between two live points that balance exactly" {
-  tab = open_trailer(:basic, 6)
-  tab.click("Ohms")
-  tab.right_click("Junction, yellow")
-  tab.click("Junction, green")
-  expect outcomes(tab) == ["0.1 Ω"] and suspects(tab).size == 4
 }

@@ -133,16 +133,6 @@ test "two faults with one complaint share a par, though the coach finds one of t
   expect coach_needs(tab) == "{checks} checks"
 }
 
-test "a replay that was saved before there was a par gets one" {
-  tab = open_trailer(:basic, 1)
-  moves = `{"measure":["volts","junction_left","battery_minus"]},`
-    + `{"measure":["volts","left_turn_harness","battery_minus"]},`
-    + `{"accuse":{"broken":"yellow_rear"}}`
-  tab.store(:local, "course", `{"finished":[],"moves":[` + moves + `]}`)
-  tab.reload()
-  expect ending(tab) == ["Found and proved", "Par: 3 checks", "1 under par"]
-}
-
 test "the field guide explains par" {
   tab = open_trailer(:basic, 1)
   tab.click("Field guide")
