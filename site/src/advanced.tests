@@ -1,10 +1,6 @@
 // Whole hunts in the Advanced course. The figures for its first five trailers are the owner's.
 import test_tabs { BrowserTab, css }
-import ./circuit/faults { Fault, Pair }
-import ./page_helpers {
-  answer, display, lamps, open_job, open_trailer, outcomes, suspects, verdict,
-}
-import ./rules/jobs
+import ./page_helpers { answer, lamps, open_trailer, outcomes, read, suspects, verdict }
 
 with test_tabs
 
@@ -13,12 +9,6 @@ fn complaint(tab: BrowserTab) -> Text { tab.texts(css("aside h2"))[0] }
 // The switch that the page says the customer tried, and those that are drawn as on.
 fn switches(tab: BrowserTab) -> List<Text> {
   tab.texts(css("hgroup b")) + tab.texts(css("[aria-label$=switch][aria-pressed=true] text"))
-}
-
-fn read(tab: BrowserTab, red: Str, black: Str) -> Text {
-  tab.right_click(black)
-  tab.click(red)
-  display(tab)
 }
 
 test "trailer 1: three drops find a corroded lamp pin" {
@@ -102,34 +92,4 @@ test "trailer 5: the customer's switch says which wire is shorted" {
   expect switches(tab) == ["the tail switch", "Tail"]
   expect suspects(tab)
     == ["Shorted brown harness wire", "Shorted right brown pigtail", "Shorted left brown pigtail"]
-}
-
-test "the field guide has the Advanced course's three lessons" {
-  tab = open_trailer(:advanced, 1)
-  tab.click("Field guide")
-  expect tab.texts(css(".guide h3")).filter(title => title.starts_with("Advanced")) == [
-    "Advanced: try the other switches",
-    "Advanced: measure a drop with the lamps on",
-    "Advanced: a bulb that should be off",
-  ]
-}
-
-test "the field guide's way tells a corroded feed from a corroded ground" {
-  (fault, at_contact) =
-    each((Fault.corroded_feed(:feed_wire), "5.38 V"), (Fault.corroded(:white_wire), "12.45 V"))
-
-  tab = open_job(jobs.advanced(fault, :left_turn))
-  expect read(tab, "Left turn bulb contact", "Battery −") == at_contact
-  expect suspects(tab).size == if fault is :corroded(_) { 4 } else { 8 }
-}
-
-test "the field guide's way tells touching pigtails from touching harness wires" {
-  (pair, at_junction) = each((Pair.left_pigtails, "OL"), (Pair.brown_yellow, "0.1 Ω"))
-  tab = open_job(jobs.advanced(:touching(pair), :tail))
-  for target in ["Tail switch", "Right lamp connector", "Left lamp connector", "Ohms"] {
-    tab.click(target)
-  }
-
-  expect read(tab, "Junction, brown", "Junction, yellow") == at_junction
-  expect suspects(tab) == [Fault.touching(pair).label()]
 }

@@ -29,6 +29,13 @@ pub fn marked(tab: BrowserTab, standing: Str) -> List<Text> {
   labels.filter(label => tab.count(css(".marker.{standing}[aria-label=\"{label}\"]")) == 1)
 }
 
+// Takes a reading, and returns the display.
+pub fn read(tab: BrowserTab, red: Str, black: Str) -> Text {
+  tab.right_click(black)
+  tab.click(red)
+  display(tab)
+}
+
 pub fn answer(tab: BrowserTab, kind: Str, fault: Str) {
   tab.click("Name the fault")
   tab.click(kind)

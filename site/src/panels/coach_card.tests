@@ -4,7 +4,7 @@ import ../circuit/faults { Fault, Level }
 import ../circuit/wiring { Connector, Point, Switch }
 import ../clicks { Click, make }
 import ../page_helpers {
-  answer, display, open_job, open_trailer, outcomes, par_line, probes, slot_of,
+  answer, display, marked, open_job, open_trailer, outcomes, par_line, probes, slot_of,
 }
 import ../rules/course { Course }
 import ../rules/hunt { Hunt }
@@ -98,6 +98,49 @@ fn after(sentence: Str, mark: Str) -> Text {
   sentence.cut_text(mark).1 else panic("the sentence isn't understood")
 }
 
+test "a hint marks the suspects that fit the readings so far" {
+  tab = open_tab("/")
+  tab.click("Left pigtail, yellow")
+  tab.click("Plug, yellow")
+  expect marked(tab, "suspect") == []
+  tab.click("Hint")
+  expect tab.is_visible("3 suspects fit your readings")
+  expect marked(tab, "suspect")
+    == ["Broken front yellow wire", "Broken rear yellow wire", "Broken left yellow lamp pin"]
+}
+
+test "with one suspect left, the hint is to name it" {
+  tab = open_tab("/")
+  tab.click("Junction, yellow")
+  tab.click("Left harness end, yellow")
+  tab.click("Hint")
+  expect tab.is_visible("One suspect fits your readings")
+  expect marked(tab, "suspect") == ["Broken rear yellow wire"]
+  tab.click("Hide the hint")
+  expect marked(tab, "suspect") == []
+}
+
+test "a suggested check holds still until it's been made" {
+  tab = open_tab("/")
+  ask(tab)
+  tab.click("Left turn switch")
+  tab.click("Ohms")
+  tab.right_click("Frame")
+  expect tab.texts(css(".suggestion li")) == [
+    "Turn the left turn switch on.",
+    "Turn the dial to volts.",
+    "Move the black probe to Battery −.",
+    "Read volts with red on Junction, yellow and black on Battery −.",
+  ]
+  expect tab.texts(css(".coach .setup")) == ["All switches on:"]
+  expect tab.texts(css(".branches li"))
+    == ["About 0.10 V would fit 3 of them.", "About 12.51 V would fit 4 of them."]
+  expect tab.attribute(css(".target.red"), "cx") == "620"
+  tab.click("Do it for me")
+  expect display(tab) == "12.51 V"
+  expect tab.count(css(".suggestion")) == 0 and tab.is_enabled("Hint")
+}
+
 test "a suggestion says to plug the trailer back in" {
   tab = open_trailer(:basic, 1)
   tab.click("Trailer connector")
@@ -140,6 +183,20 @@ test "a lamp that the check doesn't need stays unplugged" {
   expect tab.attribute("Right lamp connector", "aria-pressed") == "false"
   expect probes(tab) == ["Left ground lug", "Battery −"]
   expect display(tab) == "5.69 V" and suspects_left(tab) == 1
+}
+
+test "a suggestion that needs a new fuse says so, and doesn't blow it" {
+  tab = open_trailer(:basic, 3)
+  ask(tab)
+  expect tab.texts(css(".suggestion li")) == [
+    "Turn all the switches off.",
+    "Replace the fuse.",
+    "Turn the dial to ohms.",
+    "Move the black probe to Frame.",
+    "Read ohms with red on Junction, brown and black on Frame.",
+  ]
+  tab.click("Do it for me")
+  expect tab.is_visible("10 A fuse") and display(tab) == "0.1 Ω"
 }
 
 test "the fuse is replaced once the rest of the bench is ready" {

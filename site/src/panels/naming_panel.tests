@@ -1,7 +1,28 @@
 import test_tabs { css, open_tab, wait }
-import ../page_helpers { Screen, marked, open_trailer }
+import ../page_helpers { Screen, display, marked, open_trailer }
 
 with test_tabs
+
+test "a fault is chosen on the diagram or from the list, and dropped if its kind changes" {
+  tab = open_tab("/")
+  tab.click("Name the fault")
+  expect tab.is_disabled("That's my answer") and marked(tab, "option").size == 35
+  tab.click("Choose Broken hinge strap")
+  expect tab.value("Fault") == "Broken hinge strap"
+  tab.click("Corroded ground")
+  expect tab.is_disabled("That's my answer") and marked(tab, "option").size == 8
+  tab.type("Fault", "Corroded white wire")
+  expect tab.is_enabled("That's my answer") and marked(tab, "chosen") == ["Corroded white wire"]
+}
+
+test "backing out of an answer leaves the hunt as it was" {
+  tab = open_tab("/")
+  tab.click("Junction, yellow")
+  tab.click("Name the fault")
+  tab.click("Choose Broken hinge strap")
+  tab.click("Keep testing")
+  expect display(tab) == "12.51 V" and tab.count(css(".marker")) == 0
+}
 
 test "the list and the diagram offer every corroded feed and touching pair, suspect or not" {
   (kind, count) = each((Kind.corroded_feed, 23), (Kind.touching, 5))

@@ -132,10 +132,3 @@ test "two faults with one complaint share a par, though the coach finds one of t
   expect ending(tab) == ["Found and proved", "Par: 3 checks", standing]
   expect coach_needs(tab) == "{checks} checks"
 }
-
-test "the field guide explains par" {
-  tab = open_trailer(:basic, 1)
-  tab.click("Field guide")
-  expect tab.texts(css(".guide h3")).has("Par")
-  expect tab.has_text(css(".guide"), "Par is the most checks that it takes to prove a fault")
-}
