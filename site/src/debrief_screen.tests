@@ -2,7 +2,8 @@ import test_tabs { BrowserTab, css, open_tab, wait }
 import ./circuit/faults { Pair }
 import ./circuit/wiring { Bulb, Switch }
 import ./page_helpers {
-  answer, display, give_up, lamps, marked, open_job, open_trailer, sample_jobs, verdict,
+  answer, display, give_up, lamps, marked, open_job, open_trailer, outcomes, par_line, sample_jobs,
+  verdict,
 }
 import ./rules/jobs
 
@@ -135,6 +136,67 @@ test "the coach's checks can be replayed, and left halfway for a shorter list" {
   tab.click("Your checks")
   wait(1m)
   expect summary(tab).starts_with("The complaint")
+}
+
+test "the coach's replay starts from the trailer as it arrived, and can beat par" {
+  tab = open_trailer(:advanced, 3)
+  give_up(tab)
+  expect par_line(tab) == ["Par: 4 checks"] and tab.texts(css(".tally dd"))[2] == "3 checks"
+  tab.click("The coach's")
+  expect tab.texts(css(".timeline .method"))[1..] == [
+    "Right harness end, green → Battery −",
+    "Socket, green → Battery −",
+    "Fuse input → Battery −",
+  ]
+  expect tab.texts(css(".timeline .outcome"))[1..] == ["5.39 V", "5.45 V", "5.47 V"]
+  expect tab.texts(css(".change"))
+    == ["78 → 12 suspects", "12 → 6 suspects", "6 → 3 suspects", "3 → 1 suspect"]
+}
+
+test "the ohmmeter's LIVE, OL and ohms are explained in the hunt, and shown again in the replay" {
+  tab = open_tab("/")
+  for target in ["Ohms", "Left turn bulb contact"] { tab.click(target) }
+  expect display(tab) == "LIVE"
+  tab.click("Trailer connector")
+  expect tab.texts(css(".digits, .caption")) == ["- - -", "Press Read, or click a point"]
+  tab.click("Read")
+  expect tab.texts(css(".digits, .caption")) == ["OL", "Open: no path between the probes"]
+  tab.right_click("Frame")
+  tab.click("Read")
+  expect tab.texts(css(".digits, .caption")) == ["6.0 Ω", "Resistance between the probes"]
+
+  give_up(tab)
+  for i, shown in ["LIVE", "OL", "6.0 Ω"] {
+    select_step(tab, i + 1)
+    expect display(tab) == shown
+  }
+
+  expect tab.texts(css(".change"))[1..]
+    == ["No help, still 7", "No help, still 7", "7 → 6 suspects"]
+  expect tab.texts(css(".suspects .just_crossed_off > *"))
+    == ["Broken left turn bulb", "Would show: OL"]
+}
+
+test "each new way of blowing the fuse is a check, and the replay and the logbook count alike" {
+  tab = open_trailer(:basic, 3)
+  for target in [
+    "Right turn switch",
+    "Left turn switch",
+    "Left lamp connector",
+    "Right turn switch",
+  ] {
+    tab.click(target)
+    tab.click("Replace the blown fuse")
+  }
+
+  expect outcomes(tab) == List.filled(4, Text("The fuse blows"))
+  give_up(tab)
+  expect tab.texts(css(".change"))
+    == ["50 → 7 suspects", "7 → 5 suspects", "5 → 3 suspects", "3 → 2 suspects", "No help, still 2"]
+  expect tab.texts(css(".tally dd"))[..2] == ["4 checks", "3 of 4"]
+  tab.click("Logbook")
+  expect tab.texts(css("tbody tr:first-child td"))
+    == ["3", "Shorted right brown pigtail", "Gave up", "4", "3"]
 }
 
 test "the replay shows a bad ground's current feeding back, and the hunt doesn't" {

@@ -3,7 +3,7 @@ import test_tabs { css, open_tab }
 import ./page_helpers {
   answer, display, give_up, lamps, open_trailer, outcomes, par_line, probes, verdict,
 }
-import ./circuit/faults
+import ./circuit/faults { Level }
 
 with test_tabs
 
@@ -36,7 +36,7 @@ test "the next trailer starts afresh, in every tab" {
 // The other tests open a later trailer from a save.
 test "Next trailer leads to the same page as a save that's on that trailer" {
   set_time_limit(120s)
-  level = each(faults.Level.all)
+  level = each(Level.all)
   tab = open_tab("/")
   tab.click(level.label)
   for number in 2..=6 {

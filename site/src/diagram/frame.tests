@@ -2,7 +2,7 @@
 import test_tabs { BrowserTab, css, open_tab, wait }
 import ./fingers { middle_of, put_finger, slide_finger }
 import ./layout { spot }
-import ../page_helpers { Screen, open_trailer, outcomes, phone, probes }
+import ../page_helpers { Screen, give_up, marked, open_trailer, outcomes, phone, probes }
 
 with test_tabs
 
@@ -58,6 +58,41 @@ test "a pinch with a finger on the red probe zooms, and leaves the probe where i
   for finger in [1, 2] { tab.finger_up(finger: finger) }
   expect scale(tab) > 2.0
   expect probes(tab) == ["Frame", "Battery −"] and outcomes(tab) == ["0.12 V"]
+}
+
+// Spreads two fingers apart, the first from this target and the second from beside it.
+fn pinch_from(tab: BrowserTab, target: Str) {
+  first = middle_of(tab, target)
+  second = spot(first.x - 80.0, first.y)
+  put_finger(tab, 1, first)
+  put_finger(tab, 2, second)
+  slide_finger(tab, 1, first, 25, 0)
+  slide_finger(tab, 2, second, -25, 0)
+  for finger in [1, 2] { tab.finger_up(finger: finger) }
+}
+
+test "a pinch with a finger on a fault's marker zooms, and it takes a tap to choose it" {
+  tab = open_trailer(:basic, 2, screen: phone)
+  tab.tap("Name the fault")
+  pinch_from(tab, "Choose Broken front brown wire")
+  expect scale(tab) > 1.5 and marked(tab, "chosen") == []
+  tab.tap("Choose Broken front brown wire")
+  expect marked(tab, "chosen") == ["Broken front brown wire"]
+}
+
+test "in the replay a probe can't be dragged, a pinch on it zooms, and neither changes the save" {
+  tab = open_trailer(:basic, 2, screen: phone)
+  tab.tap("Frame")
+  give_up(tab)
+  wait(2100ms)
+  saved = tab.stored(:local, "course")
+  handle = middle_of(tab, css(".red .body"))
+  put_finger(tab, 1, handle)
+  slide_finger(tab, 1, handle, 55, 16)
+  tab.finger_up()
+  expect tab.attribute(css(".red .grip"), "transform") == "translate(900 320) rotate(15)"
+  pinch_from(tab, css(".red .body"))
+  expect scale(tab) > 1.5 and tab.stored(:local, "course") == saved
 }
 
 test "when it's zoomed in, a drag from a test point pans the diagram, and takes no reading" {

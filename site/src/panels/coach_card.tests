@@ -290,6 +290,22 @@ test "a suggestion says to turn the dial, after the bench's steps and before the
   expect tab.is_visible("Found and proved") and par_line(tab)[1] == "On par"
 }
 
+test "the meter's steps go as they're done, and \"Do it for me\" takes the rest as one check" {
+  tab = open_trailer(:advanced, 2)
+  ask(tab)
+  tab.right_click("Junction, yellow")
+  bench = "Turn the tail switch off. Unplug the left lamp."
+  check = "Read ohms with red on Junction, brown and black on Junction, yellow."
+  expect words(tab) == "{bench} Turn the dial to ohms. {check}"
+  expect tab.texts(css(".suggestion b")) == ["Junction, brown", "Junction, yellow"]
+  make(tab, [:turn_to(:ohms), :pick_up_black])
+  expect words(tab) == "{bench} {check}"
+  tab.click("Do it for me")
+  expect outcomes(tab) == ["OL"] and probes(tab) == ["Junction, brown", "Junction, yellow"]
+  expect tab.texts(css(".notebook .method")) == ["Junction, brown → Junction, yellow"]
+  expect tab.attribute(css(".lead-red"), "aria-pressed") == "true"
+}
+
 test "the dial's step shows only while the dial is wrong" {
   check = "Read volts with red on Left ground lug and black on Battery −."
   tab = open_trailer(:basic, 2)
