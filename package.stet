@@ -6,7 +6,7 @@ limits site
 
   // The page may ask a hunt only what `only_readings_tell` covers. In particular it can't learn the
   // fault by giving up, or by measuring, on a copy of the hunt or of the course.
-  only site/src/rules/course may use site/src/rules/hunt.stet except site/src/rules/hunt.Hunt.lamps, site/src/rules/hunt.Hunt.ending, site/src/rules/hunt.Hunt.hint, site/src/rules/hunt.Hunt.steps_for, site/src/rules/hunt.coached
+  only site/src/rules/course may use site/src/rules/hunt.stet except site/src/rules/hunt.Hunt.lamps, site/src/rules/hunt.Hunt.ending, site/src/rules/hunt.Hunt.suggestion, site/src/rules/hunt.Hunt.steps_for, site/src/rules/hunt.coached
   only site/src/rules/course may use site/src/rules/jobs.stet
   only site/src/state/game may use site/src/rules/course.stet
 

@@ -27,7 +27,7 @@ pub view HuntScreen() {
         <Choices kind={@kind} choice={edit @choice}/>
       } else {
         <Probes hookup={meter.hookup}/>
-        if advice.is_showing { <HintMarks/> }
+        if advice.has_hint { <HintMarks/> }
       }
     </Diagram>
     <Multimeter hookup={meter.hookup} display={meter.display} is_disabled={game.is_naming}/>
@@ -52,7 +52,7 @@ fn arrange(setup: Setup) {
 
 view HintMarks() {
   for suspect in game.current.notebook.suspects key suspect.label() {
-    <Marker fault={suspect} standing={:suspect}/>
+    <Marker fault={suspect} mark={:suspect}/>
   }
-  if advice.hint is some(hint) { <Targets method={hint.check.method}/> }
+  if advice.suggestion is some(suggestion) { <Targets method={suggestion.check.method}/> }
 }

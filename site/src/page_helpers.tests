@@ -24,9 +24,9 @@ pub fn display(tab: BrowserTab) -> Text { tab.texts(css(".digits"))[0] }
 pub fn probes(tab: BrowserTab) -> List<Text> { tab.texts(css(".leads .place")) }
 
 // The faults that are marked on the diagram with this class.
-pub fn marked(tab: BrowserTab, standing: Str) -> List<Text> {
+pub fn marked(tab: BrowserTab, mark: Str) -> List<Text> {
   labels = faults.all().map(fault => fault.label())
-  labels.filter(label => tab.count(css(".marker.{standing}[aria-label=\"{label}\"]")) == 1)
+  labels.filter(label => tab.count(css(".marker.{mark}[aria-label=\"{label}\"]")) == 1)
 }
 
 // Takes a reading, and returns the display.

@@ -7,18 +7,19 @@ import ./pressable { Pressable }
 
 const cross = "M-6 -6 l12 12 M6 -6 l-12 12"
 
-pub type Standing = option | chosen | suspect | cleared | culprit
+// What a marker says of its fault.
+pub type Mark = option | chosen | suspect | cleared | culprit
 
-pub view Marker(fault: Fault, standing: Standing) {
-  if fault is :touching(pair) { <Bridge pair={pair} standing={standing}/> }
-  <Badge fault={fault} standing={standing}/>
+pub view Marker(fault: Fault, mark: Mark) {
+  if fault is :touching(pair) { <Bridge pair={pair} mark={mark}/> }
+  <Badge fault={fault} mark={mark}/>
 }
 
 // Shows which two wires touch, by a ring on each and a line in both their colors.
-view Bridge(pair: Pair, standing: Standing) {
+view Bridge(pair: Pair, mark: Mark) {
   route = layout.bridge_of(pair)
 
-  <g class="bridge bridge-{standing.name}" data-pair={pair.name} aria-hidden="true">
+  <g class="bridge bridge-{mark.name}" data-pair={pair.name} aria-hidden="true">
     <polyline class="edge" points={layout.points_text(route)}/>
     <Wire color={layout.color_at(pair.from)} route={route[..3]}/>
     <Wire color={layout.color_at(pair.to)} route={route[2..]}/>
@@ -26,27 +27,27 @@ view Bridge(pair: Pair, standing: Standing) {
   </g>
 }
 
-view Badge(fault: Fault, standing: Standing) {
+view Badge(fault: Fault, mark: Mark) {
   at = layout.place_of(fault)
 
   <g
-    class="marker {standing.name}"
+    class="marker {mark.name}"
     role="img"
     aria-label={fault.label()}
     transform="translate({at.x} {at.y})"
   >
     <circle r="16"/>
-    <path d={if standing == :cleared { cross } else { symbol_of(fault) }}/>
+    <path d={if mark == :cleared { cross } else { symbol_of(fault) }}/>
   </g>
 }
 
 // Every fault of one kind is offered, and not just the suspects, which would give the game away.
 pub view Choices(kind: Kind, edit choice: Fault?) {
   for fault in faults.of_kind(kind) key fault.label() {
-    standing = if @choice == fault { Standing.chosen } else { Standing.option }
+    mark = if @choice == fault { Mark.chosen } else { Mark.option }
 
     // Bridges meet at their ends, so only the badge takes a click.
-    if fault is :touching(pair) { <Bridge pair={pair} standing={standing}/> }
+    if fault is :touching(pair) { <Bridge pair={pair} mark={mark}/> }
     <Pressable
       is_disabled={false}
       aria-label="Choose {fault.label()}"
@@ -54,12 +55,12 @@ pub view Choices(kind: Kind, edit choice: Fault?) {
       data-tip={fault.label()}
       on.press={@choice = fault}
     >
-      <Badge fault={fault} standing={standing}/>
+      <Badge fault={fault} mark={mark}/>
     </Pressable>
   }
 }
 
-// Rings round the two points that a hint says to probe.
+// Rings round the two points that a suggestion says to probe.
 pub view Targets(method: Method) {
   if method is :meter(_, red, black) {
     <circle class="target red" cx={layout.spot_of(red).x} cy={layout.spot_of(red).y} r="19"/>

@@ -27,11 +27,11 @@ pub view Replay(entry: Entry, is_complaint: Bool, truth: Fault) {
     // The complaint crosses off so many faults that their markers would bury the diagram.
     if not is_complaint {
       for fault in entry.crossed_off key fault.label() {
-        <Marker fault={fault} standing={:cleared}/>
+        <Marker fault={fault} mark={:cleared}/>
       }
     }
     for fault in entry.left key fault.label() {
-      <Marker fault={fault} standing={if fault == truth { :culprit } else { :suspect }}/>
+      <Marker fault={fault} mark={if fault == truth { :culprit } else { :suspect }}/>
     }
     if truth is :touching(pair) { <Crossing trailer={trailer} pair={pair}/> }
   </Diagram>

@@ -1,7 +1,7 @@
-// A hint comes in two steps: first the suspects that are left, and then a check that splits them.
+// A hint counts the suspects that are left, and offers a suggestion of a check that splits them.
 import icons { Icon }
 import ../circuit/faults { Fault }
-import ../rules/coach { Hint }
+import ../rules/coach { Suggestion }
 import ../state/advice
 import ../state/game
 import ../state/meter
@@ -23,27 +23,29 @@ pub view CoachCard(suspects: [Fault]) {
     </header>
     if suspects.size == 1 {
       <p>"It's marked in blue on the diagram. You have all you need to name the fault."</p>
-    } else if advice.hint is some(hint) {
-      <Suggestion hint={hint} suspects={suspects}/>
+    } else if advice.suggestion is some(suggestion) {
+      <SuggestedCheck suggestion={suggestion} suspects={suspects}/>
     } else {
       <p>"They're marked in blue on the diagram. Look for one check that splits them in half."</p>
-      <button class="small" on.click={advice.ask_for_check()}>"Suggest a check"</button>
+      <button class="small" on.click={advice.ask_for_suggestion()}>"Suggest a check"</button>
     }
   </section>
 }
 
-view Suggestion(hint: Hint, suspects: [Fault]) {
+view SuggestedCheck(suggestion: Suggestion, suspects: [Fault]) {
   <ol class="suggestion">
-    for sentence in wording.step_sentences(game.current.steps_for(hint)) { <li>{sentence}</li> }
+    for sentence in wording.step_sentences(game.current.steps_for(suggestion)) {
+      <li>{sentence}</li>
+    }
     // The meter reads as soon as the red probe touches down, so the rest of it is set first.
-    if hint.check.method is :meter(mode, _, black) {
+    if suggestion.check.method is :meter(mode, _, black) {
       if meter.hookup.mode != mode { <li>"Turn the dial to {mode.name}."</li> }
       if meter.hookup.black != black {
         <li>"Move the black probe to " <b>{black.label}</b> "."</li>
       }
     }
     <li>
-      match hint.check.method {
+      match suggestion.check.method {
         :look => "Watch the lamps."
         :meter(mode, red, black) => {
           "Read {mode.name} with red on " <b>{red.label}</b>
@@ -52,12 +54,12 @@ view Suggestion(hint: Hint, suspects: [Fault]) {
       }
     </li>
   </ol>
-  <p class="setup">"{wording.setup_text(hint.check.setup)}:"</p>
+  <p class="setup">"{wording.setup_text(suggestion.check.setup)}:"</p>
   <ul class="branches">
-    for i, branch in coach.branches(hint.check, suspects) key i {
+    for i, branch in coach.branches(suggestion.check, suspects) key i {
       <li>
         if branch.outcome is :centivolts(_) | :deciohms(_) { "About " }
-        <b>{wording.outcome_text(branch.outcome, hint.check.setup)}</b>
+        <b>{wording.outcome_text(branch.outcome, suggestion.check.setup)}</b>
         " would fit {branch.left} of them."
       </li>
     }

@@ -28,11 +28,11 @@ pub view WorkPanel(notebook: Notebook) {
     <button class="primary" on.click={game.start_naming()}>
       <Icon name={icons.wrench}/>"Name the fault"
     </button>
-    <button disabled={advice.is_showing} on.click={advice.ask()}>
+    <button disabled={advice.has_hint} on.click={advice.ask_for_hint()}>
       <Icon name={icons.lightbulb}/>"Hint"
     </button>
   </div>
-  if advice.is_showing {
+  if advice.has_hint {
     <CoachCard suspects={notebook.suspects}/>
   } else if notebook.checks().is_empty() {
     <ol class="first-steps">

@@ -8,31 +8,31 @@ import ./steps
 
 // `most_left` is how many suspects the check leaves at worst. `total_left` adds up what it would
 // leave for each suspect, which breaks ties in favor of the best average.
-pub data Hint { check: Check, most_left: Int, total_left: Int }
+pub data Suggestion { check: Check, most_left: Int, total_left: Int }
 
 // One thing that a check might show, and how many suspects that would leave.
 pub data Branch { outcome: Outcome, left: Int }
 
-pub fn best_hint(suspects: [Fault], setup: Setup) -> Hint? {
-  claim if result is some(hint) { is_sound(hint, suspects) }
-  claim if result is some(hint) { not hint.is_out_of_reach(setup) }
+pub fn suggest(suspects: [Fault], setup: Setup) -> Suggestion? {
+  claim if result is some(suggestion) { is_sound(suggestion, suspects) }
+  claim if result is some(suggestion) { not suggestion.is_out_of_reach(setup) }
 
-  hints = checks_to_try(suspects, setup).filter_map(check => weigh(check, suspects))
-  hints.min_by(hint => (hint.most_left, hint.total_left))
+  suggestions = checks_to_try(suspects, setup).filter_map(check => weigh(check, suspects))
+  suggestions.min_by(suggestion => (suggestion.most_left, suggestion.total_left))
 }
 
-// Whichever suspect is the true fault, the hint crosses something off, doesn't blow the fuse, and
-// doesn't put the ohmmeter across a voltage.
-pub spec fn is_sound(hint: Hint, suspects: [Fault]) -> Bool {
+// Whichever suspect is the true fault, the suggestion crosses something off, doesn't blow the fuse,
+// and doesn't put the ohmmeter across a voltage.
+pub spec fn is_sound(suggestion: Suggestion, suspects: [Fault]) -> Bool {
   every truth in suspects {
-    shown = outcome_of(truth, hint.check)
-    left = suspects.count(suspect => agree(outcome_of(suspect, hint.check), shown))
-    shown != :fuse_blew and shown != :powered and left <= hint.most_left < suspects.size
+    shown = outcome_of(truth, suggestion.check)
+    left = suspects.count(suspect => agree(outcome_of(suspect, suggestion.check), shown))
+    shown != :fuse_blew and shown != :powered and left <= suggestion.most_left < suspects.size
   }
 }
 
 // Whether the check counts on a blown fuse, though the bench has a good one.
-pub fn Hint.is_out_of_reach(self, bench: Setup) -> Bool {
+pub fn Suggestion.is_out_of_reach(self, bench: Setup) -> Bool {
   @check.setup.is_fuse_blown and not bench.is_fuse_blown
 }
 
@@ -48,15 +48,17 @@ pub fn branches(check: Check, suspects: [Fault]) -> List<Branch> {
 }
 
 // This is none for a check that might blow the fuse, spoil an ohms reading, or tell nothing.
-fn weigh(check: Check, suspects: [Fault]) -> Hint? {
-  claim if result is some(hint) { is_sound(hint, suspects) and hint.check == check }
+fn weigh(check: Check, suspects: [Fault]) -> Suggestion? {
+  claim if result is some(suggestion) {
+    is_sound(suggestion, suspects) and suggestion.check == check
+  }
 
   outcomes = suspects.map(suspect => outcome_of(suspect, check))
   if outcomes.has(:fuse_blew) or outcomes.has(:powered) { return none }
   lefts = outcomes.map(shown => Int(outcomes.count(other => agree(other, shown))))
   most_left = try lefts.max()
   if most_left >= suspects.size { return none }
-  Hint { check, most_left, total_left: lefts.sum() }
+  Suggestion { check, most_left, total_left: lefts.sum() }
 }
 
 // The checks that a mechanic would think of. The earliest wins a tie, so those that need no

@@ -5,21 +5,21 @@ import ../wording
 import ./hunt { Hunt }
 import ./jobs
 
-test "the first hint for a dead turn lamp is halfway along its wire" {
+test "the first suggestion for a dead turn lamp is halfway along its wire" {
   suspects = Hunt(jobs.basic(:broken(:left_switch))).notebook.suspects
-  hint = best_hint(suspects, all_on) else panic("there's no hint")
-  expect hint.check
+  suggestion = suggest(suspects, all_on) else panic("there's no suggestion")
+  expect suggestion.check
     == Check { setup: all_on, method: :meter(:volts, :junction_left, :battery_minus) }
-  expect hint.most_left == 4
-  expect branches(hint.check, suspects).map(branch => branch.left) == [3, 4]
+  expect suggestion.most_left == 4
+  expect branches(suggestion.check, suspects).map(branch => branch.left) == [3, 4]
 }
 
-test "there's no hint once one suspect is left" {
-  expect best_hint([:broken(:strap)], all_on) is none
-  expect best_hint([], all_on) is none
+test "there's no suggestion once one suspect is left" {
+  expect suggest([:broken(:strap)], all_on) is none
+  expect suggest([], all_on) is none
 }
 
-test "following the hints finds every Basic fault within three checks, and Advanced within six" {
+test "the suggestions find every Basic fault within three checks, and Advanced within six" {
   set_time_limit(120s)
   (level, most_checks) = each((Level.basic, 3), (Level.advanced, 6))
   job = each(jobs.of_level(level))
@@ -51,15 +51,16 @@ fn subsets_of(group: [Fault], stride: Int) -> List<List<Fault>> {
   subsets
 }
 
-test "every list of two or more Basic suspects has a hint, whose branches foretell what's left" {
+test "any two or more Basic suspects have a suggestion, whose branches foretell what's left" {
   set_time_limit(120s)
   for (group, arrival) in groups_by_complaint(:basic) {
     for suspects in subsets_of(group, 1) { expect_true_branches(suspects, arrival) }
   }
 }
 
-// A group of 13 has over 8,000 lists, so this takes a sample. slow/every_hint.sh has them all.
-test "lists of Advanced suspects have such hints too, as does every pair" {
+// A group of 13 has over 8,000 lists, so this takes a sample. slow/every_suggestion.sh has them
+// all.
+test "lists of Advanced suspects have such suggestions too, as does every pair" {
   set_time_limit(120s)
   (group, arrival) = each(groups_by_complaint(:advanced))
   for suspects in subsets_of(group, if group.size > 6 { 199 } else { 1 }) {
@@ -72,22 +73,22 @@ test "lists of Advanced suspects have such hints too, as does every pair" {
 }
 
 fn expect_true_branches(suspects: [Fault], bench: Setup) {
-  hint = best_hint(suspects, bench) else panic("there's no hint")
-  foretold = branches(hint.check, suspects)
+  suggestion = suggest(suspects, bench) else panic("there's no suggestion")
+  foretold = branches(suggestion.check, suspects)
   for truth in suspects {
-    shown = outcome_of(truth, hint.check)
-    left = suspects.count(suspect => agree(outcome_of(suspect, hint.check), shown))
+    shown = outcome_of(truth, suggestion.check)
+    left = suspects.count(suspect => agree(outcome_of(suspect, suggestion.check), shown))
     expect foretold.filter(branch => agree(branch.outcome, shown)).map(branch => branch.left)
       == [left]
   }
 }
 
-test "on every bench, each Basic complaint gets the hint that it always has" {
+test "on every bench, each Basic complaint gets the suggestion that it always has" {
   set_time_limit(120s)
   var lines = List<Text>()
   for (group, _) in groups_by_complaint(:basic) {
     for bench in every_setup() {
-      check = best_hint(group, bench)?.check else continue
+      check = suggest(group, bench)?.check else continue
       mode = if check.method is :meter(dial, _, _) { dial.name } else { "" }
       lines.push("{wording.setup_text(check.setup)}: {wording.method_text(check.method)} {mode}")
     }

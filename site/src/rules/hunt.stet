@@ -5,7 +5,7 @@ import ../circuit/readings { Check, Method, Mode, Outcome, Reading, agree, fits,
 import ../circuit/setup { Setup }
 import ../circuit/trailer { Trailer }
 import ../circuit/wiring { Point }
-import ./coach { Hint }
+import ./coach { Suggestion }
 import ./jobs { Job }
 import ./notebook { Notebook }
 import ./steps { Step }
@@ -154,21 +154,25 @@ pub fn Hunt.ending(self) -> Ending? {
   Ending { fault: @fault, verdict: try @verdict }
 }
 
-pub fn Hunt.hint(self) -> Hint? {
-  claim if result is some(hint) { coach.is_sound(hint, @notebook.suspects) }
-  claim if result is some(hint) { @setup.is_fuse_blown or not hint.check.setup.is_fuse_blown }
+pub fn Hunt.suggestion(self) -> Suggestion? {
+  claim if result is some(suggestion) { coach.is_sound(suggestion, @notebook.suspects) }
+  claim if result is some(suggestion) {
+    @setup.is_fuse_blown or not suggestion.check.setup.is_fuse_blown
+  }
 
-  coach.best_hint(@notebook.suspects, @setup)
+  coach.suggest(@notebook.suspects, @setup)
 }
 
-// What's still to be changed on the bench before the hint's check can be made.
-pub fn Hunt.steps_for(self, hint: Hint) -> List<Step> { steps.between(@setup, hint.check.setup) }
+// What's still to be changed on the bench before the suggestion's check can be made.
+pub fn Hunt.steps_for(self, suggestion: Suggestion) -> List<Step> {
+  steps.between(@setup, suggestion.check.setup)
+}
 
 // Hints use only what the trainee could know: two hunts that look the same to him get the same
-// hint and the same steps, whatever their faults are.
-pub proof fn hints_ignore_the_fault(one: Hunt, other: Hunt, showing: Hint) {
+// suggestion and the same steps, whatever their faults are.
+pub proof fn hints_ignore_the_fault(one: Hunt, other: Hunt, showing: Suggestion) {
   require identical(one.notebook, other.notebook) and identical(one.setup, other.setup)
-  claim identical(one.hint(), other.hint())
+  claim identical(one.suggestion(), other.suggestion())
   claim identical(one.steps_for(showing), other.steps_for(showing))
 }
 
@@ -183,13 +187,13 @@ spec fn are_twins(one: Hunt, other: Hunt) -> Bool {
 
 // Until the answer, a hunt gives out nothing that the readings haven't shown. This covers each pub
 // field, and each method that package.stet lets the page call, so a new one needs a line here.
-pub proof fn only_readings_tell(one: Hunt, other: Hunt, showing: Hint) {
+pub proof fn only_readings_tell(one: Hunt, other: Hunt, showing: Suggestion) {
   require are_twins(one, other)
   claim identical(one.notebook, other.notebook)
   claim if one.lamps() returns these and other.lamps() returns those { these == those }
   claim one.has_fuse_to_lose() == other.has_fuse_to_lose()
   claim one.ending() is none and other.ending() is none
-  claim identical(one.hint(), other.hint())
+  claim identical(one.suggestion(), other.suggestion())
   claim identical(one.steps_for(showing), other.steps_for(showing))
 
   notebook.readings_settle_all(one.notebook, other.notebook)
@@ -216,12 +220,12 @@ fn Hunt.after(self, move: Move) -> Hunt {
   changed
 }
 
-// The notebook of someone who follows every hint.
+// The notebook of someone who follows every suggestion.
 pub fn coached(job: Job) -> Notebook {
   var hunt = Hunt(job)
-  while hunt.hint() is some(hint) {
-    hunt.play(:arrange(hint.check.setup))
-    if hint.check.method is :meter(mode, red, black) { hunt.play(:measure(mode, red, black)) }
+  while hunt.suggestion() is some(suggestion) {
+    hunt.play(:arrange(suggestion.check.setup))
+    if suggestion.check.method is :meter(mode, red, black) { hunt.play(:measure(mode, red, black)) }
   }
 
   hunt.notebook

@@ -6,9 +6,14 @@ import ./jobs { Job }
 // Takes each suggestion's steps one at a time, as the trainee does, until the fault is proved.
 fn checks_by_following(job: Job) -> Int {
   var current = Hunt(job)
-  while current.hint() is some(hint) {
-    for step in current.steps_for(hint) { current.play(:arrange(step.applied_to(current.setup))) }
-    if hint.check.method is :meter(mode, red, black) { current.play(:measure(mode, red, black)) }
+  while current.suggestion() is some(suggestion) {
+    for step in current.steps_for(suggestion) {
+      current.play(:arrange(step.applied_to(current.setup)))
+    }
+
+    if suggestion.check.method is :meter(mode, red, black) {
+      current.play(:measure(mode, red, black))
+    }
   }
 
   current.play(:accuse(job.fault))

@@ -37,59 +37,67 @@ test "taking any step leaves the others as they were" {
   }
 }
 
-// Follows each hint step by step, until the fault is found. Each has to cost just one check, so
-// nothing that's seen on the way may cross a suspect off.
-fn follow_hints(edit current: Hunt) {
+// Follows each suggestion step by step, until the fault is found. Each has to cost just one check,
+// so nothing that's seen on the way may cross a suspect off.
+fn follow_suggestions(edit current: Hunt) {
   while current.notebook.suspects.size > 1 {
     (suspects, written) = (copy current.notebook.suspects, current.notebook.entries.size)
-    hint = current.hint() else panic("there's no hint")
-    for step in current.steps_for(hint) {
+    suggestion = current.suggestion() else panic("there's no suggestion")
+    for step in current.steps_for(suggestion) {
       next = step.applied_to(current.setup)
       current.play(:arrange(next))
       expect current.setup == next
     }
 
-    expect current.setup == hint.check.setup
-    if hint.check.method is :meter(mode, red, black) { current.play(:measure(mode, red, black)) }
-    expect current.notebook.entries[written..].map(entry => entry.reading.check) == [hint.check]
+    expect current.setup == suggestion.check.setup
+    if suggestion.check.method is :meter(mode, red, black) {
+      current.play(:measure(mode, red, black))
+    }
+
+    expect current.notebook.entries[written..].map(entry => entry.reading.check)
+      == [suggestion.check]
     shown = current.notebook.entries[written].reading.outcome
-    expect coach.branches(hint.check, suspects).any(branch => agree(branch.outcome, shown))
+    expect coach.branches(suggestion.check, suspects).any(branch => agree(branch.outcome, shown))
     expect current.notebook.suspects.size < suspects.size
   }
 }
 
-fn follow_hints_from(start: Setup, job: Job) {
+fn follow_suggestions_from(start: Setup, job: Job) {
   var current = Hunt(job)
   if start.is_fuse_blown and not current.setup.is_fuse_blown { return }
   current.play(:arrange(start))
-  follow_hints(edit current)
+  follow_suggestions(edit current)
 }
 
-test "from any setup, with any Basic fault, each hint gives a listed outcome and narrows the search" {
+test "from any setup, each Basic suggestion gives a listed outcome and narrows the search" {
   set_time_limit(120s)
   job = each(jobs.of_level(:basic))
-  for start in every_setup() { follow_hints_from(start, job) }
+  for start in every_setup() { follow_suggestions_from(start, job) }
 }
 
-// Between them, the jobs start from every setup. slow/every_hint.sh tries each job from them all.
-test "so does each Advanced hint, from a few setups for each job" {
+// Between them, the jobs start from every setup. slow/every_suggestion.sh tries each job from them
+// all.
+test "so does each Advanced suggestion, from a few setups for each job" {
   set_time_limit(120s)
   number = each(0..111)
   for turn in number * 7..(number + 1) * 7 {
-    follow_hints_from(every_setup()[turn * 37 % 128], jobs.of_level(:advanced)[number])
+    follow_suggestions_from(every_setup()[turn * 37 % 128], jobs.of_level(:advanced)[number])
   }
 }
 
 test "the lamps on the way to a suggested reading don't leave it with nothing to tell" {
-  follow_hints_from(only_on(:right_turn), jobs.advanced(:corroded_feed(:green_pin), :right_turn))
+  follow_suggestions_from(
+    only_on(:right_turn),
+    jobs.advanced(:corroded_feed(:green_pin), :right_turn),
+  )
   lamps_pulled = all_on.toggling(:right_lamp).toggling(:left_lamp)
-  follow_hints_from(lamps_pulled, jobs.advanced(:corroded(:strap), :tail))
+  follow_suggestions_from(lamps_pulled, jobs.advanced(:corroded(:strap), :tail))
 }
 
-test "step by step too, the hints take three checks at most in Basic, and six in Advanced" {
+test "step by step too, the suggestions take three checks at most in Basic, and six in Advanced" {
   set_time_limit(120s)
   (level, most_checks) = each((Level.basic, 3), (Level.advanced, 6))
   var current = Hunt(each(jobs.of_level(level)))
-  follow_hints(edit current)
+  follow_suggestions(edit current)
   expect current.notebook.checks().size <= most_checks
 }

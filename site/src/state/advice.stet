@@ -1,16 +1,17 @@
-// The help that the trainee has asked for.
+// The help that the trainee has asked for. A hint marks the suspects that are left, and he may go
+// on to ask for a suggestion, which is a check that splits them.
 import ../circuit/faults { Fault }
-import ../rules/coach { Hint }
+import ../rules/coach { Suggestion }
 import ./game
 import ./meter
 
-data Asked { hint: Hint?, suspects: List<Fault> }
+data Asked { suggestion: Suggestion?, suspects: List<Fault> }
 
 var asked: Asked? = none
 
-// A hint holds still while the trainee sets it up, and goes as soon as a suspect is crossed off.
-pub live is_showing = @asked?.suspects == game.current.notebook.suspects
-pub live hint: Hint? = if @is_showing { @asked?.hint } else { none }
+// Both hold still while the trainee sets the check up, and go as soon as a suspect is crossed off.
+pub live has_hint = @asked?.suspects == game.current.notebook.suspects
+pub live suggestion: Suggestion? = if @has_hint { @asked?.suggestion } else { none }
 
 task forget {
   restart on game.trailer_name
@@ -20,24 +21,24 @@ task forget {
 
 // A check that counted on a blown fuse can't be made once a new one holds, so it gives way.
 task renew {
-  run while @hint is some(showing) and showing.is_out_of_reach(game.current.setup)
+  run while @suggestion is some(showing) and showing.is_out_of_reach(game.current.setup)
 
-  ask_for_check()
+  ask_for_suggestion()
 }
 
-pub fn ask() {
-  @asked = Asked { hint: none, suspects: game.current.notebook.suspects }
+pub fn ask_for_hint() {
+  @asked = Asked { suggestion: none, suspects: game.current.notebook.suspects }
 }
 
-pub fn ask_for_check() {
-  @asked = Asked { hint: game.current.hint(), suspects: game.current.notebook.suspects }
+pub fn ask_for_suggestion() {
+  @asked = Asked { suggestion: game.current.suggestion(), suspects: game.current.notebook.suspects }
 }
 
 pub fn dismiss() { @asked = none }
 
 // This takes the steps one by one, so the lamps show all that they would if it were done by hand.
 pub fn follow() {
-  showing = @hint else return
+  showing = @suggestion else return
   var bench = game.current.setup
   for step in game.current.steps_for(showing) {
     bench = step.applied_to(bench)
