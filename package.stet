@@ -5,9 +5,9 @@ limits site
   may connect to self
 
   // The page may ask a hunt only what `only_readings_tell` covers. In particular it can't learn the
-  // fault by giving up, or by measuring, on a copy of the hunt or of the course.
-  only site/src/rules/course may use site/src/rules/hunt.stet except site/src/rules/hunt.Hunt.lamps, site/src/rules/hunt.Hunt.ending, site/src/rules/hunt.Hunt.suggestion, site/src/rules/hunt.Hunt.steps_for, site/src/rules/hunt.coached
-  only site/src/rules/course may use site/src/rules/jobs.stet
-  only site/src/state/game may use site/src/rules/course.stet
+  // fault by giving up, or by measuring, on a copy of the Hunt or of the Progress.
+  only site/src/rules/progress may use site/src/rules/hunt.stet except site/src/rules/hunt.Hunt.lamps, site/src/rules/hunt.Hunt.ending, site/src/rules/hunt.Hunt.suggestion, site/src/rules/hunt.Hunt.steps_for, site/src/rules/hunt.coached
+  only site/src/rules/progress may use site/src/rules/jobs.stet
+  only site/src/state/game may use site/src/rules/progress.stet
 
 ui site/

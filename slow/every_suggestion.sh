@@ -23,7 +23,7 @@ cat >> rules/steps.tests <<'END'
 
 test "in full, every Advanced job's suggestions can be followed from every setup" {
   set_time_limit(20m)
-  job = each(jobs.of_level(:advanced))
+  job = each(jobs.of_course(:advanced))
   for start in every_setup() { follow_suggestions_from(start, job) }
 }
 END

@@ -3,11 +3,11 @@ import icons { Icon }
 import widgets/dialog
 import widgets/toasts
 import widgets/tooltips
-import ./circuit/faults { Level }
 import ./debrief_screen { DebriefScreen }
 import ./hunt_screen { HuntScreen }
 import ./panels/field_guide { FieldGuide }
 import ./panels/logbook { Logbook }
+import ./rules/course { Course }
 import ./state/game
 import ./state/keys
 
@@ -23,9 +23,9 @@ view Page() {
     <header class="masthead">
       <h1><Icon name={icons.zap}/>"Multimeter Fault Hunt"</h1>
       <div class="segmented courses" role="group" aria-label="Course">
-        for level in Level.all {
-          <button aria-pressed={level == game.level} on.click={game.change_course(level)}>
-            {level.label}
+        for course in Course.all {
+          <button aria-pressed={course == game.course} on.click={game.change_course(course)}>
+            {course.label}
           </button>
         }
       </div>
@@ -59,7 +59,7 @@ view BookDialog(book: Book, on.close) {
     </header>
     match book {
       :guide => <FieldGuide/>
-      :logbook => <Logbook level={game.level} scores={game.scores}/>
+      :logbook => <Logbook course={game.course} scores={game.scores}/>
     }
   </dialog.Dialog>
 }

@@ -1,10 +1,10 @@
 // Changing between the two courses, which mustn't let anything of one into the other.
 import random
 import test_tabs { BrowserTab, css, open_tab, role, wait }
-import ./circuit/faults { Level }
 import ./page_helpers {
   display, give_up, marked, open_trailer, outcomes, probes, slot_of, suspects,
 }
+import ./rules/course { Course }
 
 with test_tabs
 
@@ -53,8 +53,8 @@ test "a half-chosen answer is put away with its course" {
     tab.click(target)
   }
 
-  for level in ["Basic", "Advanced"] {
-    tab.click(level)
+  for course in ["Basic", "Advanced"] {
+    tab.click(course)
     expect kinds(tab) == []
     tab.click("Name the fault")
     expect tab.is_disabled("That's my answer") and marked(tab, "option").size == 35
@@ -85,12 +85,12 @@ test "neither a suggestion nor the digits carry over, even to a hunt that's just
   tab.click("Junction, brown")
   expect suspects(tab) == left
 
-  for level in ["Basic", "Advanced"] {
+  for course in ["Basic", "Advanced"] {
     for target in ["Ohms", "Hint", "Suggest a check"] { tab.click(target) }
     tab.right_click("Frame")
     tab.click("Junction, brown")
     expect display(tab) == "0.1 Ω" and tab.is_visible("Do it for me")
-    tab.click(level)
+    tab.click(course)
     expect display(tab) == "- - -" and tab.count(css(".coach, .marker, .target")) == 0
   }
 }
@@ -134,10 +134,10 @@ test "every tab follows the choice, and one that's behind plays the course that 
 }
 
 test "a course whose save can't be read starts again, and the other doesn't" {
-  (spoiled, kept) = each((Level.basic, Level.advanced), (Level.advanced, Level.basic))
+  (spoiled, kept) = each((Course.basic, Course.advanced), (Course.advanced, Course.basic))
   tab = open_tab("/")
-  for level in [spoiled, kept] {
-    for target in [level.label, "Frame"] { tab.click(target) }
+  for course in [spoiled, kept] {
+    for target in [course.label, "Frame"] { tab.click(target) }
   }
 
   tab.store(:local, slot_of(spoiled), `{"moves": [7]}`)
@@ -163,13 +163,13 @@ const controls: List<Text> = [
 
 test "whatever is done in one course, the other's save stays as it was" {
   set_time_limit(120s)
-  var dice = random.new(each(1..=3)), level = Level.basic
+  var dice = random.new(each(1..=3)), course = Course.basic
   tab = open_tab("/")
   for _ in 0..6 {
-    (left, saved) = (level, tab.stored(:local, slot_of(level)))
-    level = if left == :basic { :advanced } else { :basic }
-    tab.click(level.label)
-    before = tab.stored(:local, slot_of(level))
+    (left, saved) = (course, tab.stored(:local, slot_of(course)))
+    course = if left == :basic { :advanced } else { :basic }
+    tab.click(course.label)
+    before = tab.stored(:local, slot_of(course))
     if tab.is_visible("Next trailer") { tab.click("Next trailer") }
     for control in controls {
       is_usable = tab.count(role(:button, control)) == 1 and tab.is_enabled(control)
@@ -177,6 +177,6 @@ test "whatever is done in one course, the other's save stays as it was" {
       expect tab.stored(:local, slot_of(left)) == saved
     }
 
-    expect tab.stored(:local, slot_of(level)) != before
+    expect tab.stored(:local, slot_of(course)) != before
   }
 }

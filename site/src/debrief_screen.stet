@@ -20,7 +20,7 @@ pub view DebriefScreen(ending: Ending) {
   var whose = Whose.trainee
   var step = 0
   live coached = hunt.coached(Job {
-    level: game.level,
+    course: game.course,
     fault: ending.fault,
     arrival: game.current.notebook.complaint().check.setup,
   })

@@ -1,8 +1,9 @@
 import json
 import test_tabs { BrowserTab, css, open_blank_tab }
-import ./circuit/faults { Fault, Level }
+import ./circuit/faults { Fault }
 import ./circuit/readings { Check, Reading, outcome_of }
-import ./rules/course { Course, Score }
+import ./rules/course { Course }
+import ./rules/progress { Progress, Score }
 import ./rules/hunt { Ending }
 import ./rules/jobs { Job }
 
@@ -48,7 +49,7 @@ pub fn give_up(tab: BrowserTab) {
   tab.click("Give up, and show me")
 }
 
-pub table slot_of(level: Level) -> Str {
+pub table slot_of(course: Course) -> Str {
   :basic    => "course"
   :advanced => "advanced-course"
 }
@@ -59,7 +60,7 @@ pub const phone = Screen { width: 390, height: 844, has_touch: true }
 
 // Opens a trailer as it arrives. A newcomer, with nothing saved, is `open_tab("/")`.
 pub fn open_trailer(
-  level: Level,
+  course: Course,
   number: Int,
   screen: Screen? = none,
   browser: Str = "tab",
@@ -73,8 +74,8 @@ pub fn open_trailer(
   // A saved course is on the trailer after its last score.
   ending = Ending { fault: :broken(:strap), verdict: :gave_up }
   finished = List.filled(number - 1, Score { ending, checks: 0, useful_checks: 0 })
-  tab.store(:local, slot_of(level), json.encode(Course { level, finished }))
-  tab.store(:local, "chosen-course", "\{\"level\":\"{level.name}\"}")
+  tab.store(:local, slot_of(course), json.encode(Progress { course, finished }))
+  tab.store(:local, "chosen-course", "\{\"level\":\"{course.name}\"}")
   tab.visit("/")
   tab
 }
@@ -82,18 +83,18 @@ pub fn open_trailer(
 // Opens the first trailer that has this job.
 pub fn open_job(job: Job, browser: Str = "tab") -> BrowserTab {
   var number = 1
-  while jobs.numbered(job.level, number) != job { number += 1 }
-  open_trailer(job.level, number, browser: browser)
+  while jobs.numbered(job.course, number) != job { number += 1 }
+  open_trailer(job.course, number, browser: browser)
 }
 
 // A page test is too slow for all 161 jobs. These are all of Basic's, and those of Advanced that
 // are the first to have a complaint, or a fault that Basic doesn't teach.
 pub fn sample_jobs() -> List<Job> {
-  var sample = jobs.of_level(:basic), faults_met = Set<Fault>(), complaints = Set<Reading>()
-  for job in jobs.of_level(:advanced) {
+  var sample = jobs.of_course(:basic), faults_met = Set<Fault>(), complaints = Set<Reading>()
+  for job in jobs.of_course(:advanced) {
     check = Check { setup: job.arrival, method: :look }
     complaint = Reading { check, outcome: outcome_of(job.fault, check) }
-    is_first_meeting = not Level.basic.teaches(job.fault.kind()) and not faults_met.has(job.fault)
+    is_first_meeting = not Course.basic.teaches(job.fault.kind()) and not faults_met.has(job.fault)
     if is_first_meeting or not complaints.has(complaint) { sample.push(job) }
     faults_met.add(job.fault)
     complaints.add(complaint)

@@ -3,7 +3,7 @@ import test_tabs { css, open_tab }
 import ./page_helpers {
   answer, display, give_up, lamps, open_trailer, outcomes, par_line, probes, verdict,
 }
-import ./circuit/faults { Level }
+import ./rules/course { Course }
 
 with test_tabs
 
@@ -36,13 +36,13 @@ test "the next trailer starts afresh, in every tab" {
 // The other tests open a later trailer from a save.
 test "Next trailer leads to the same page as a save that's on that trailer" {
   set_time_limit(120s)
-  level = each(Level.all)
+  course = each(Course.all)
   tab = open_tab("/")
-  tab.click(level.label)
+  tab.click(course.label)
   for number in 2..=6 {
     give_up(tab)
     tab.click("Next trailer")
-    expect tab.screen() == open_trailer(level, number, browser: "saved {number}").screen()
+    expect tab.screen() == open_trailer(course, number, browser: "saved {number}").screen()
   }
 }
 
@@ -109,6 +109,20 @@ test "a replay that was saved before there was a par gets one" {
   tab.reload()
   expect verdict(tab)[0] == "Found and proved"
   expect par_line(tab) == ["Par: 3 checks", "1 under par"]
+}
+
+test "an Advanced save opens, and is written again in the same form" {
+  moves = `{"measure":["volts","junction_left","battery_minus"]}`
+  tab = open_tab("/")
+  tab.store(:local, "advanced-course", `{"level":"advanced","finished":[],"moves":[` + moves + `]}`)
+  tab.store(:local, "chosen-course", `{"level":"advanced"}`)
+  tab.reload()
+  expect outcomes(tab) == ["12.54 V"]
+  give_up(tab)
+  tab.click("Basic")
+  expect tab.stored(:local, "chosen-course") == `{"level":"basic"}`
+  expect tab.stored(:local, "advanced-course")
+    == `{"level":"advanced","finished":[],"moves":[` + moves + `,"give_up"]}`
 }
 
 test "saved text that can't be read starts the course again" {

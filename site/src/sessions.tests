@@ -40,7 +40,7 @@ data Onlooker {
 }
 
 fn Onlooker.new(job: Job) -> Onlooker {
-  var onlooker = Onlooker { fault: job.fault, bench: job.arrival, suspects: job.level.suspects() }
+  var onlooker = Onlooker { fault: job.fault, bench: job.arrival, suspects: job.course.suspects() }
   onlooker.see(:look)
   onlooker
 }

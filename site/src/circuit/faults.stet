@@ -76,12 +76,6 @@ pub table Kind  | label: Str {
   touching      | "Wires touching"
 }
 
-// Which of the two courses a trailer belongs to.
-pub table Level | label: Str {
-  basic         | "Basic"
-  advanced      | "Advanced"
-}
-
 pub const short_ohms = 0.1
 pub const touch_ohms = 0.1
 pub const ground_corrosion_ohms = 4.0
@@ -98,17 +92,6 @@ pub fn all() -> List<Fault> {
 }
 
 pub fn of_kind(kind: Kind) -> List<Fault> { all().filter(fault => fault.kind() == kind) }
-
-pub fn Level.teaches(self, kind: Kind) -> Bool {
-  self == :advanced or kind is :broken | :shorted | :corroded
-}
-
-// The faults that one of this course's trailers may have.
-pub fn Level.suspects(self) -> List<Fault> {
-  claim every fault: Fault { result.has(fault) == @teaches(fault.kind()) }
-
-  all().filter(fault => @teaches(fault.kind()))
-}
 
 pub fn Fault.kind(self) -> Kind {
   match self {

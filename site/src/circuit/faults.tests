@@ -1,10 +1,3 @@
-test "Basic has 50 suspects, and Advanced has those and 28 more, each with its own name" {
-  (basic, advanced) = (Level.basic.suspects(), Level.advanced.suspects())
-  expect basic.size == 50 and advanced[..50] == basic
-  expect Kind.all.map(kind => of_kind(kind).size) == [35, 7, 8, 23, 5]
-  expect advanced.size == 78 and Set.of(advanced.map(fault => fault.label())).size == 78
-}
-
 test "every part but a bulb can corrode, as a feed or as a ground" {
   corroding = Feed.all.map(feed => feed.part) + Ground.all.map(ground => ground.part)
   expect corroding == Part.all.filter(part => not part.label.ends_with("bulb"))

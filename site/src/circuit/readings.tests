@@ -1,4 +1,3 @@
-import ./faults { Level }
 import ./model { Model }
 import ./setup { all_off, all_on, every_setup }
 
@@ -16,12 +15,6 @@ test "the lamps show the classic symptoms" {
   expect look(:broken(:left_bolt), all_off.flipping(:left_turn))
     == :lamps([:dark, :dim, :dim, :dark])
   expect look(:shorted(:brown_harness), all_on) == :fuse_blew
-}
-
-test "every Basic fault leaves some lamp dim or dead" {
-  for fault in Level.basic.suspects() {
-    expect Bulb.all.any(bulb => look(fault, all_on).glow(bulb) != :bright)
-  }
 }
 
 test "in any setup, a sound trailer's lamps match the model with no fault" {

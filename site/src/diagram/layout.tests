@@ -1,4 +1,5 @@
-import ../circuit/faults { Kind, Level }
+import ../circuit/faults { Kind }
+import ../rules/course { Course }
 import ../rules/hunt { Hunt }
 import ../rules/jobs
 
@@ -33,7 +34,7 @@ test "no two faults of one kind have markers that overlap" {
 }
 
 test "nor do any two suspects that fit one complaint" {
-  places = Hunt(each(jobs.of_level(each(Level.all)))).notebook.suspects.map(place_of)
+  places = Hunt(each(jobs.of_course(each(Course.all)))).notebook.suspects.map(place_of)
   for i, place in places {
     expect places[..i].all(other => distance(place, other) >= 40.0)
   }

@@ -1,12 +1,12 @@
 import json
 import test_tabs { BrowserTab, css, open_tab }
-import ../circuit/faults { Fault, Level }
 import ../circuit/wiring { Connector, Point, Switch }
 import ../clicks { Click, make }
 import ../page_helpers {
   answer, display, marked, open_job, open_trailer, outcomes, par_line, probes, slot_of,
 }
 import ../rules/course { Course }
+import ../rules/progress { Progress }
 import ../rules/hunt { Hunt }
 import ../rules/jobs { Job }
 import ../wording
@@ -21,13 +21,13 @@ fn ask(tab: BrowserTab) {
 fn words(tab: BrowserTab) -> Text { tab.texts(css(".suggestion li")).join(" ") }
 
 fn saved_hunt(tab: BrowserTab) -> Hunt {
-  level = if tab.attribute("Basic", "aria-pressed") == "true" {
-    Level.basic
+  course = if tab.attribute("Basic", "aria-pressed") == "true" {
+    Course.basic
   } else {
-    Level.advanced
+    Course.advanced
   }
 
-  json.decode<Course>(tab.stored(:local, slot_of(level)) else `{}`).current_hunt()
+  json.decode<Progress>(tab.stored(:local, slot_of(course)) else `{}`).current_hunt()
 }
 
 fn suspects_left(tab: BrowserTab) -> Int { saved_hunt(tab).notebook.suspects.size }
@@ -362,19 +362,19 @@ fn is_about(shown: Str, listed: Str) -> Bool {
 }
 
 test "on any bench, a suggestion's words lead to an outcome that it lists, and narrow the search" (
-  level: Level,
+  course: Course,
   pick: u8,
   before_asking: Clicks,
   after_asking: Clicks,
 ) {
   set_time_limit(120s)
-  choices = jobs.of_level(level)
+  choices = jobs.of_course(course)
   expect_good_advice(choices[pick % choices.size], before_asking, after_asking)
 }
 
 // Basic's second trailer starts with a reading of volts, and Advanced's with one of ohms.
 test "however the meter is set, a suggestion's words cost one check" {
-  tab = open_trailer(each(Level.all), 2)
+  tab = open_trailer(each(Course.all), 2)
   ask(tab)
   for one in [Click.move_black(:frame), :turn_to(:ohms), :pick_up_black] {
     if each(false, true) { make(tab, [one]) }
@@ -417,7 +417,7 @@ fn expect_good_advice(job: Job, before_asking: [Click], after_asking: [Click]) {
 }
 
 test "\"Do it for me\" leaves the bench, the meter and the notebook as following the words does" {
-  job = jobs.numbered(each(Level.all), each(1..=3))
+  job = jobs.numbered(each(Course.all), each(1..=3))
   pulled = each(Connector.all)
   then = each(Click.flip(:tail), :toggle(:trailer), :toggle(:left_lamp), :replace_fuse)
   (by_hand, helped) = (open_job(job), open_job(job, browser: "other"))

@@ -1,14 +1,14 @@
 // Every trailer that the trainee has finished in one course.
 import fields
 import extra/data_table
-import ../circuit/faults { Level }
-import ../rules/course { Score }
+import ../rules/course { Course }
+import ../rules/progress { Score }
 import ./verdict_card { headline }
 
 data Row { trailer: Int, fault: Text, verdict: Text, checks: Int, useful: Int }
 Row is fields.Fields
 
-pub view Logbook(level: Level, scores: List<Score>) {
+pub view Logbook(course: Course, scores: List<Score>) {
   live columns = [
     data_table.column("trailer", "Trailer", numeric: true),
     data_table.column("fault", "Fault"),
@@ -19,7 +19,7 @@ pub view Logbook(level: Level, scores: List<Score>) {
   live rows = List.filled_by(scores.size, i => row_for(i + 1, scores[i]))
   live table = data_table.table(@rows, row => "{row.trailer}", @columns, default_sort: "-trailer")
 
-  <p class="eyebrow">"{level.label} course"</p>
+  <p class="eyebrow">"{course.label} course"</p>
   if scores.is_empty() {
     <p class="empty">"Name your first fault, and it will be listed here."</p>
   } else {

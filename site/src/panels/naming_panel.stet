@@ -14,7 +14,7 @@ pub view NamingPanel(edit kind: Kind, edit choice: Fault?) {
     <p>"Say what kind it is, and then click its place on the diagram."</p>
   </hgroup>
   <div class="segmented" role="group" aria-label="Kind of fault">
-    for option in Kind.all.filter(one => game.level.teaches(one)) {
+    for option in Kind.all.filter(one => game.course.teaches(one)) {
       <button
         aria-pressed={option == @kind}
         autofocus={option == @kind}

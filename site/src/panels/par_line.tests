@@ -1,8 +1,9 @@
 import test_tabs { BrowserTab, css }
-import ../circuit/faults { Fault, Level }
+import ../circuit/faults { Fault }
 import ../page_helpers {
   Screen, answer, display, give_up, open_job, open_trailer, outcomes, par_line, suspects,
 }
+import ../rules/course { Course }
 import ../rules/jobs
 
 with test_tabs
@@ -19,20 +20,20 @@ fn follow_suggestions(tab: BrowserTab, count: Int) {
 }
 
 test "a trailer shows its par as soon as it arrives" {
-  (level, number, line) = each(
-    (Level.basic, 1, "Par: 3 checks"),
-    (Level.basic, 2, "Par: 1 check"),
-    (Level.basic, 6, "Par: 2 checks"),
-    (Level.advanced, 1, "Par: 4 checks"),
-    (Level.advanced, 4, "Par: 1 check"),
-    (Level.advanced, 89, "Par: 0 checks"),
+  (course, number, line) = each(
+    (Course.basic, 1, "Par: 3 checks"),
+    (Course.basic, 2, "Par: 1 check"),
+    (Course.basic, 6, "Par: 2 checks"),
+    (Course.advanced, 1, "Par: 4 checks"),
+    (Course.advanced, 4, "Par: 1 check"),
+    (Course.advanced, 89, "Par: 0 checks"),
   )
 
-  expect par_line(open_trailer(level, number)) == [line]
+  expect par_line(open_trailer(course, number)) == [line]
 }
 
 test "on a phone or a desktop, par is one line just under the complaint, with no scrolling" {
-  tab = open_trailer(each(Level.all), 1, screen: Screen { width: each(320, 1400), height: 600 })
+  tab = open_trailer(each(Course.all), 1, screen: Screen { width: each(320, 1400), height: 600 })
   (complaint, line) = (tab.bounding_box(css("aside h2")), tab.bounding_box(css(".par")))
   expect 0.0 <= line.y - (complaint.y + complaint.height) < 12.0
   expect 0.0 < line.height < 30.0 and line.y + line.height < 600.0

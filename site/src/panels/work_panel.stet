@@ -14,7 +14,7 @@ pub view WorkPanel(notebook: Notebook) {
     <h2 tabindex="-1" autofocus>{wording.reading_text(notebook.complaint())}</h2>
     <ParLine notebook={notebook}/>
     <p>
-      if notebook.level == :basic {
+      if notebook.course == :basic {
         "That's with every switch on. One break, short or corroded ground is to blame. "
       } else {
         "The customer tried only "

@@ -1,7 +1,7 @@
-import ../circuit/faults { Level }
 import ../circuit/setup { every_setup }
 import ../fingerprints { fingerprint }
 import ../wording
+import ./course { Course }
 import ./hunt { Hunt }
 import ./jobs
 
@@ -21,8 +21,8 @@ test "there's no suggestion once one suspect is left" {
 
 test "the suggestions find every Basic fault within three checks, and Advanced within six" {
   set_time_limit(120s)
-  (level, most_checks) = each((Level.basic, 3), (Level.advanced, 6))
-  job = each(jobs.of_level(level))
+  (course, most_checks) = each((Course.basic, 3), (Course.advanced, 6))
+  job = each(jobs.of_course(course))
   notebook = hunt.coached(job)
   expect notebook.suspects == [job.fault]
   expect notebook.checks().size <= most_checks
@@ -31,8 +31,8 @@ test "the suggestions find every Basic fault within three checks, and Advanced w
 
 // The complaint is always the first reading, so any list of suspects is part of one of these.
 // Each comes with the bench that its trailers arrive on.
-fn groups_by_complaint(level: Level) -> List<(List<Fault>, Setup)> {
-  groups = Set.of(jobs.of_level(level).map(job => (Hunt(job).notebook.suspects, job.arrival)))
+fn groups_by_complaint(course: Course) -> List<(List<Fault>, Setup)> {
+  groups = Set.of(jobs.of_course(course).map(job => (Hunt(job).notebook.suspects, job.arrival)))
   groups.map(group => group)
 }
 

@@ -1,52 +1,17 @@
-import ../circuit/setup { Setup }
-import ../circuit/trailer { Trailer }
+import ../circuit/readings { Check, outcome_of }
+import ../circuit/setup { all_on }
+import ../circuit/wiring { Bulb }
 
-test "the next trailer comes only once the hunt is over" {
-  var course = Course { moves: [:measure(:volts, :frame, :frame)] }
-  course.move_on()
-  expect course.trailer_number() == 1 and course.moves.size == 1
-  course.moves.push(:give_up)
-  for _ in 0..2 { course.move_on() }
-  ending = Ending { fault: :broken(:yellow_rear), verdict: :gave_up }
-  expect course == Course { finished: [Score { ending, checks: 1, useful_checks: 0 }] }
+test "Basic has 50 suspects, and Advanced has those and 28 more, each with its own name" {
+  (basic, advanced) = (Course.basic.suspects(), Course.advanced.suspects())
+  expect basic.size == 50 and advanced[..50] == basic
+  expect Kind.all.map(kind => faults.of_kind(kind).size) == [35, 7, 8, 23, 5]
+  expect advanced.size == 78 and Set.of(advanced.map(fault => fault.label())).size == 78
 }
 
-test "whatever is played, a fuse blows only when too much current goes through it" (
-  level: Level,
-  trailers_skipped: u8,
-  moves: List<Move>,
-) {
-  set_time_limit(120s)
-  skipped = Score {
-    ending: Ending { fault: :broken(:strap), verdict: :gave_up },
-    checks: 0,
-    useful_checks: 0,
+test "every Basic fault leaves some lamp dim or dead" {
+  for fault in Course.basic.suspects() {
+    lamps = outcome_of(fault, Check { setup: all_on, method: :look })
+    expect Bulb.all.any(bulb => lamps.glow(bulb) != :bright)
   }
-
-  var course = Course { level, finished: List.filled(trailers_skipped, skipped) }
-  var bench = course.current_hunt().setup
-  for move in moves {
-    was_blown = bench.is_fuse_blown
-    course.play(move)
-    bench = course.current_hunt().setup
-    if bench.is_fuse_blown and not was_blown {
-      fault = course.job().fault
-      expect Trailer(fault, Setup { ..bench, is_fuse_blown: false }).blows_fuse()
-    }
-  }
-}
-
-// An earlier version showed 0.0 Ω for this reading, which left one suspect.
-test "a saved hunt's ohms reading is put right, and a finished trailer keeps its score" {
-  ending = Ending { fault: :shorted(:left_brown_pigtail), verdict: :proved }
-  finished = List.filled(14, Score { ending, checks: 1, useful_checks: 1 })
-  bench = Setup { switches_on: [false, false, true] }
-  course = Course {
-    finished,
-    moves: [:arrange(bench), :measure(:ohms, :left_tail_contact, :junction_tail)],
-  }
-
-  notebook = course.current_hunt().notebook
-  expect notebook.checks().last()?.reading.outcome == :powered and notebook.suspects.size == 5
-  expect course.scores() == finished
 }

@@ -50,7 +50,7 @@ pub type Hunt {
 // The first entry is the customer's complaint, which is a look at the trailer as it arrives.
 pub fn Hunt.new(job: Job) -> Hunt {
   claim result.fault == job.fault and result.verdict is none
-  claim result.notebook.level == job.level and result.notebook.entries.size == 1
+  claim result.notebook.course == job.course and result.notebook.entries.size == 1
   claim result.notebook.entries[0].reading.check == Check { setup: job.arrival, method: :look }
   claim result.setup == settled(job.arrival, job.fault)
 
@@ -60,7 +60,7 @@ pub fn Hunt.new(job: Job) -> Hunt {
     fault: job.fault,
     verdict: none,
     setup: unpowered,
-    notebook: Notebook(job.level),
+    notebook: Notebook(job.course),
   }
 
   hunt.write_down(hunt.observe(job.arrival, :look))
@@ -91,7 +91,7 @@ pub fn Hunt.play(edit self, move: Move) {
   claim if move is :arrange(_) | :measure(_, _, _) { @verdict == old @verdict }
 
   // A fuse blows only when too much current goes through it, or if the move itself says that it's
-  // blown, which Course.play has to rule out.
+  // blown, which Progress.play has to rule out.
   claim if @setup.is_fuse_blown and not old @setup.is_fuse_blown {
     move.says_fuse_is_blown()
       or Trailer(@fault, Setup { ..@setup, is_fuse_blown: false }).blows_fuse()

@@ -3,15 +3,16 @@
 // A class compares notes by trailer number, and a saved hunt gets its fault from here. So no update
 // may change this order, as a new fault or another resistance could. jobs.tests would notice.
 import random
-import ../circuit/faults { Fault, Level }
+import ../circuit/faults { Fault }
 import ../circuit/readings { Check, agree, outcome_of, sound_lamps }
 import ../circuit/setup { Setup, all_on, only_on }
 import ../circuit/wiring { Switch }
+import ./course { Course }
 
 // A fault, and how the bench stood when the customer complained.
-pub data Job { level: Level, fault: Fault, arrival: Setup } where level.teaches(fault.kind())
+pub data Job { course: Course, fault: Fault, arrival: Setup } where course.teaches(fault.kind())
 
-const basic_jobs: List<Job> = Level.basic.suspects().map(basic)
+const basic_jobs: List<Job> = Course.basic.suspects().map(basic)
 
 const advanced_jobs: List<Job> = faults.all()
   .flat_map(fault => Switch.all.map(switch => advanced(fault, switch)))
@@ -30,10 +31,10 @@ const openers: List<Job> = [
   advanced(:shorted(:right_brown_pigtail), :tail),
 ]
 
-pub fn basic(fault: Fault) -> Job { Job { level: :basic, fault, arrival: all_on } }
+pub fn basic(fault: Fault) -> Job { Job { course: :basic, fault, arrival: all_on } }
 
 pub fn advanced(fault: Fault, switch: Switch) -> Job {
-  Job { level: :advanced, fault, arrival: only_on(switch) }
+  Job { course: :advanced, fault, arrival: only_on(switch) }
 }
 
 // Whether the fuse blows, or some bulb looks different from a sound trailer's.
@@ -41,23 +42,23 @@ fn Job.shows_trouble(self) -> Bool {
   outcome_of(@fault, Check { setup: @arrival, method: :look }) != sound_lamps(@arrival)
 }
 
-pub fn of_level(level: Level) -> List<Job> {
-  if level == :basic { basic_jobs } else { advanced_jobs }
+pub fn of_course(course: Course) -> List<Job> {
+  if course == :basic { basic_jobs } else { advanced_jobs }
 }
 
 // Trailers are numbered from 1.
-pub fn numbered(level: Level, trailer_number: Int) -> Job {
-  claim of_level(level).has(result)
+pub fn numbered(course: Course, trailer_number: Int) -> Job {
+  claim of_course(course).has(result)
 
-  size = of_level(level).size
-  round(level, (trailer_number - 1) / size)[(trailer_number - 1) % size]
+  size = of_course(course).size
+  round(course, (trailer_number - 1) / size)[(trailer_number - 1) % size]
 }
 
 // Each round has every job once. They're numbered from 0.
-fn round(level: Level, number: Int) -> List<Job> {
-  claim is_permutation(result, of_level(level))
+fn round(course: Course, number: Int) -> List<Job> {
+  claim is_permutation(result, of_course(course))
 
-  var order = of_level(level)
+  var order = of_course(course)
   var generator = random.new(number)
   generator.shuffle(edit order)
   if number == 0 { order.sort_by(job => openers.find(job) else openers.size) }
@@ -65,13 +66,13 @@ fn round(level: Level, number: Int) -> List<Job> {
 }
 
 // Cut into rounds, a course's trailers have each of its jobs as often as its list does.
-pub proof fn trailers_come_in_rounds(level: Level, number: u32, position: u32, job: Job) {
-  spec size = of_level(level).size
+pub proof fn trailers_come_in_rounds(course: Course, number: u32, position: u32, job: Job) {
+  spec size = of_course(course).size
 
   require position < size
 
-  claim numbered(level, Int(number) * size + position + 1) == round(level, number)[position]
-  claim round(level, number).count_of(job) == of_level(level).count_of(job)
+  claim numbered(course, Int(number) * size + position + 1) == round(course, number)[position]
+  claim round(course, number).count_of(job) == of_course(course).count_of(job)
 }
 
 // An Advanced complaint always shows something wrong, and every suspect that fits it is in the list
@@ -91,7 +92,7 @@ fn is_fair(list: [Job]) -> Bool {
           or list.count(other => other == Job { ..job, fault: suspect }) == 1
       })
 
-      job.level == :advanced and complaint != sound_lamps(arrival) and is_once_each
+      job.course == :advanced and complaint != sound_lamps(arrival) and is_once_each
     })
   })
 }

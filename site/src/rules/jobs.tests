@@ -3,13 +3,14 @@ import ../fingerprints { fingerprint }
 import ../wording
 import ./hunt { Hunt }
 
-fn round_from(level: Level, first: Int, size: Size) -> List<Job> {
-  List.filled_by(size, i => numbered(level, first + i))
+fn round_from(course: Course, first: Int, size: Size) -> List<Job> {
+  List.filled_by(size, i => numbered(course, first + i))
 }
 
 test "each round of 50 Basic trailers has every one of its faults, with all the switches on" {
   met = round_from(:basic, each(1, 51, 101), 50)
-  expect Level.basic.suspects().all(fault => met.has(Job { level: :basic, fault, arrival: all_on }))
+  expect Course.basic.suspects()
+    .all(fault => met.has(Job { course: :basic, fault, arrival: all_on }))
 }
 
 test "each round of 111 Advanced trailers has every job once, going by the model" {
@@ -21,7 +22,7 @@ test "each round of 111 Advanced trailers has every job once, going by the model
       switches_on[Int(switch)] = true
       arrival = Setup { switches_on }
       is_job = Model(fault, arrival).shows(:look) != Model(none, arrival).shows(:look)
-      times = met.count(job => job == Job { level: :advanced, fault, arrival })
+      times = met.count(job => job == Job { course: :advanced, fault, arrival })
       expect times == if is_job { 1 } else { 0 }
       job_count += times
     }

@@ -1,7 +1,8 @@
 // All that the trainee knows: the readings so far, and the suspects that they leave. The hidden
 // fault isn't in here, so nothing that's worked out from a notebook can give it away.
-import ../circuit/faults { Fault, Level }
+import ../circuit/faults { Fault }
 import ../circuit/readings { Check, Outcome, Reading, fits }
+import ./course { Course }
 
 // A reading, with the suspects that it crossed off and those that were left after it.
 pub data Entry { reading: Reading, crossed_off: List<Fault>, left: List<Fault> }
@@ -10,36 +11,36 @@ pub data Entry { reading: Reading, crossed_off: List<Fault>, left: List<Fault> }
 pub type Fate = suspect | just_crossed_off | crossed_off_earlier
 
 pub type Notebook {
-  pub readonly level: Level,
+  pub readonly course: Course,
   pub readonly entries: List<Entry>,
   pub readonly suspects: List<Fault>,
 }
   // Each of the course's faults is a suspect exactly as long as it fits every reading.
   claim every fault: Fault {
     @suspects.has(fault)
-      == (@level.teaches(fault.kind()) and every entry in @entries { fits(fault, entry.reading) })
+      == (@course.teaches(fault.kind()) and every entry in @entries { fits(fault, entry.reading) })
   }
   // The same was true after each reading.
   claim every step in 0..@entries.size {
     every fault: Fault {
-      @entries[step].left.has(fault) == survives(step + 1, @level, @entries, fault)
+      @entries[step].left.has(fault) == survives(step + 1, @course, @entries, fault)
     }
   }
   // Each fault is crossed off by the first reading that it contradicts, and by no other.
   claim every step in 0..@entries.size {
     every fault: Fault {
       @entries[step].crossed_off.has(fault)
-        == (survives(step, @level, @entries, fault) and not fits(fault, @entries[step].reading))
+        == (survives(step, @course, @entries, fault) and not fits(fault, @entries[step].reading))
     }
   }
   // Each list keeps the order of the one before it, so no order can hint at the fault.
-  claim @suspects == left_after(@entries.size, @level, @entries)
+  claim @suspects == left_after(@entries.size, @course, @entries)
   claim every step in 0..@entries.size {
-    is_sifted_from(left_after(step, @level, @entries), @entries[step])
+    is_sifted_from(left_after(step, @course, @entries), @entries[step])
   }
 
-spec fn left_after(count: Int, level: Level, entries: [Entry]) -> [Fault] {
-  if count == 0 { level.suspects() } else { entries[count - 1].left }
+spec fn left_after(count: Int, course: Course, entries: [Entry]) -> [Fault] {
+  if count == 0 { course.suspects() } else { entries[count - 1].left }
 }
 
 spec fn is_sifted_from(suspects: [Fault], entry: Entry) -> Bool {
@@ -48,8 +49,8 @@ spec fn is_sifted_from(suspects: [Fault], entry: Entry) -> Bool {
 }
 
 // Whether the fault is one of the course's, and fits the first `count` readings.
-spec fn survives(count: Int, level: Level, entries: [Entry], fault: Fault) -> Bool {
-  level.teaches(fault.kind()) and every step in 0..count { fits(fault, entries[step].reading) }
+spec fn survives(count: Int, course: Course, entries: [Entry], fault: Fault) -> Bool {
+  course.teaches(fault.kind()) and every step in 0..count { fits(fault, entries[step].reading) }
 }
 
 pub spec fn Notebook.has_check(self, check: Check) -> Bool {
@@ -58,7 +59,7 @@ pub spec fn Notebook.has_check(self, check: Check) -> Bool {
 
 // Whether all of an earlier notebook's entries are still there, unchanged and in their places.
 pub spec fn Notebook.goes_on_from(self, earlier: Notebook) -> Bool {
-  @level == earlier.level
+  @course == earlier.course
     and @entries.size >= earlier.entries.size
     and every step in 0..earlier.entries.size { identical(@entries[step], earlier.entries[step]) }
 }
@@ -78,7 +79,7 @@ pub spec fn Notebook.keeps_all_that_fit(self, reading: Reading, earlier: Noteboo
 }
 
 pub spec fn Notebook.has_readings_of(self, other: Notebook) -> Bool {
-  @level == other.level
+  @course == other.course
     and @entries.size == other.entries.size
     and every step in 0..@entries.size { @entries[step].reading == other.entries[step].reading }
 }
@@ -98,12 +99,12 @@ proof fn first_entries_match(one: Notebook, other: Notebook, count: Int) {
   if count > 0 { first_entries_match(one, other, count - 1) }
 }
 
-pub fn Notebook.new(level: Level) -> Notebook {
-  Notebook { level, entries: [], suspects: level.suspects() }
+pub fn Notebook.new(course: Course) -> Notebook {
+  Notebook { course, entries: [], suspects: course.suspects() }
 }
 
 pub fn Notebook.add(edit self, reading: Reading) {
-  claim @level == old @level and @entries.size == old @entries.size + 1
+  claim @course == old @course and @entries.size == old @entries.size + 1
   claim every step in 0..old @entries.size { identical(@entries[step], (old @entries)[step]) }
   claim identical(@entries[@entries.size - 1].reading, reading)
 
@@ -134,11 +135,11 @@ pub fn Notebook.checks(self) -> [Entry] { @entries[1..] }
 pub fn Notebook.crossed_off_at(self, fault: Fault) -> Size? {
   claim if result is some(step) {
     step < @entries.size
-      and survives(step, @level, @entries, fault)
+      and survives(step, @course, @entries, fault)
       and not fits(fault, @entries[step].reading)
   }
 
-  claim (result is none) == (@suspects.has(fault) or not @level.teaches(fault.kind()))
+  claim (result is none) == (@suspects.has(fault) or not @course.teaches(fault.kind()))
 
   @entries.find_where(entry => entry.crossed_off.has(fault))
 }
@@ -156,7 +157,7 @@ pub proof fn replay_is_true(notebook: Notebook, step: Int, fault: Fault) {
   require 0 <= step < notebook.entries.size
 
   spec entry = notebook.entries[step]
-  spec was_suspect = survives(step, notebook.level, notebook.entries, fault)
+  spec was_suspect = survives(step, notebook.course, notebook.entries, fault)
   claim (entry.fate_of(fault) == :suspect) == (was_suspect and fits(fault, entry.reading))
   claim (entry.fate_of(fault) == :crossed_off_earlier) == not was_suspect
   claim entry.has_narrowed() == any gone: Fault { entry.fate_of(gone) == :just_crossed_off }

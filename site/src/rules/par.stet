@@ -12,7 +12,7 @@ pub fn of(notebook: Notebook) -> Int { halvings(notebook.entries[0].left.size) }
 // course that begin alike, whatever their faults are, and whatever has been done since.
 pub proof fn goes_by_the_complaint(one: Notebook, other: Notebook) {
   require one.entries.size > 0 and other.entries.size > 0
-  require one.level == other.level and one.complaint() == other.complaint()
+  require one.course == other.course and one.complaint() == other.complaint()
   claim if of(one) returns this and of(other) returns that { this == that }
 }
 

@@ -1,5 +1,5 @@
-import ../circuit/faults { Level }
 import ../circuit/readings { Reading }
+import ./course { Course }
 import ./hunt { Hunt }
 import ./jobs { Job }
 
@@ -26,7 +26,7 @@ fn checks_by_following(job: Job) -> Int {
 test "for every job, par is the most checks that the suggestions take after its complaint" {
   set_time_limit(120s)
   var counts = Map<Reading, List<Int>>()
-  every_job = jobs.of_level(each(Level.all))
+  every_job = jobs.of_course(each(Course.all))
   for job in every_job {
     counts.get_or_insert(Hunt(job).notebook.complaint(), []).push(checks_by_following(job))
   }

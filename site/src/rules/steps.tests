@@ -1,10 +1,11 @@
-import ../circuit/faults { Level }
 import ../circuit/readings { agree }
 import ../circuit/setup { all_on, every_setup, only_on }
 import ../circuit/trailer { Trailer }
 import ./coach
+import ./course { Course }
 import ./hunt { Hunt }
 import ./jobs { Job }
+import ../circuit/faults
 
 test "with any fault, the steps from one safe setup to another get there and spare the fuse" {
   expect Set.of(every_setup()).size == 128
@@ -71,7 +72,7 @@ fn follow_suggestions_from(start: Setup, job: Job) {
 
 test "from any setup, each Basic suggestion gives a listed outcome and narrows the search" {
   set_time_limit(120s)
-  job = each(jobs.of_level(:basic))
+  job = each(jobs.of_course(:basic))
   for start in every_setup() { follow_suggestions_from(start, job) }
 }
 
@@ -81,7 +82,7 @@ test "so does each Advanced suggestion, from a few setups for each job" {
   set_time_limit(120s)
   number = each(0..111)
   for turn in number * 7..(number + 1) * 7 {
-    follow_suggestions_from(every_setup()[turn * 37 % 128], jobs.of_level(:advanced)[number])
+    follow_suggestions_from(every_setup()[turn * 37 % 128], jobs.of_course(:advanced)[number])
   }
 }
 
@@ -96,8 +97,8 @@ test "the lamps on the way to a suggested reading don't leave it with nothing to
 
 test "step by step too, the suggestions take three checks at most in Basic, and six in Advanced" {
   set_time_limit(120s)
-  (level, most_checks) = each((Level.basic, 3), (Level.advanced, 6))
-  var current = Hunt(each(jobs.of_level(level)))
+  (course, most_checks) = each((Course.basic, 3), (Course.advanced, 6))
+  var current = Hunt(each(jobs.of_course(course)))
   follow_suggestions(edit current)
   expect current.notebook.checks().size <= most_checks
 }

@@ -2,34 +2,34 @@
 // browser.
 import json { Json }
 import storage
-import ../circuit/faults { Level }
 import ../rules/course { Course }
+import ../rules/progress { Progress }
 import ../rules/hunt { Move }
 
-data Choice { level: Level = :basic }
-Choice is Json
+data Choice { course: Course = :basic }
+Choice is Json { course as "level" }
 
 // Each course has a slot of its own, so saving one can't touch the other.
-live basic = storage.slot("course", Course {})
-live advanced = storage.slot("advanced-course", Course { level: :advanced })
+live basic = storage.slot("course", Progress {})
+live advanced = storage.slot("advanced-course", Progress { course: :advanced })
 live choice = storage.slot("chosen-course", Choice {})
 
-pub live level = @choice.value.level
-live saved = if @level == :basic { @basic.value } else { @advanced.value }
+pub live course = @choice.value.course
+live saved = if @course == :basic { @basic.value } else { @advanced.value }
 
 pub live trailer_number = @saved.trailer_number()
 pub live current = @saved.current_hunt()
 pub live scores = @saved.scores()
 
 // Both courses number their trailers from 1, so it takes this to tell which is on the bench.
-pub live trailer_name = "{@level.label} {@trailer_number}"
+pub live trailer_name = "{@course.label} {@trailer_number}"
 
 // The trailer whose fault the trainee has put the meter down to name.
 var being_named: Text? = none
 pub live is_naming = @being_named == @trailer_name
 
 task forget_naming {
-  restart on @level
+  restart on @course
 
   stop_naming()
 }
@@ -38,7 +38,7 @@ pub fn start_naming() { @being_named = @trailer_name }
 
 pub fn stop_naming() { @being_named = none }
 
-pub fn change_course(chosen: Level) { @choice.set(Choice { level: chosen }) }
+pub fn change_course(chosen: Course) { @choice.set(Choice { course: chosen }) }
 
 pub fn play(move: Move) {
   // Another tab may just have moved on, and this move wasn't meant for its trailer.
@@ -48,6 +48,6 @@ pub fn play(move: Move) {
 
 pub fn next_trailer() { change(it => it.move_on()) }
 
-fn change(make_change: pure fn(edit Course)) {
-  if @level == :basic { @basic.change(make_change) } else { @advanced.change(make_change) }
+fn change(make_change: pure fn(edit Progress)) {
+  if @course == :basic { @basic.change(make_change) } else { @advanced.change(make_change) }
 }
