@@ -1,7 +1,7 @@
 // How checks and their outcomes are put into words.
 import ./circuit/readings { Glow, Method, Outcome, Reading, sound_lamps }
 import ./circuit/setup { Setup }
-import ./circuit/wiring { Bulb, Connector, Switch }
+import ./circuit/wiring { Bulb, Connector, Point, Switch }
 import ./rules/steps { Step }
 
 pub fn reading_text(reading: Reading) -> Text { outcome_text(reading.outcome, reading.check.setup) }
@@ -42,26 +42,42 @@ pub fn setup_text(setup: Setup) -> Text {
   in_sentence_case(phrases.join(", "))
 }
 
+// A test point's name is kept apart from the other words, so that it can be picked out.
+pub type Words = text(Text) | point(Point)
+pub type Sentence = List<Words>
+
 // A step reads as in "Plug", "the trailer", " back in.".
-data Phrase { verb: Text, thing: Text, ending: Text }
+data Phrase { verb: Text, thing: Text, ending: Sentence }
+
+fn Phrase.new(verb: Str, thing: Str, ending: [Words]) -> Phrase { Phrase { verb, thing, ending } }
 
 // Steps of one kind that come together share a sentence.
-pub fn step_sentences(steps: [Step]) -> List<Text> {
+pub fn step_sentences(steps: [Step]) -> List<Sentence> {
   phrases = steps.map(phrase_for)
   phrases.chunks_by(phrase => (phrase.verb, phrase.ending)).map(alike => {
     things = alike.map(phrase => phrase.thing)
     named = if things == Switch.all.map(switch_name) { "all the switches" } else { listed(things) }
-    in_sentence_case("{alike[0].verb} {named}{alike[0].ending}")
+    [Words.text(in_sentence_case("{alike[0].verb} {named}"))] + alike[0].ending
   })
 }
 
 fn phrase_for(step: Step) -> Phrase {
   match step {
-    :turn_off(switch) => Phrase { verb: "Turn", thing: switch_name(switch), ending: " off." }
-    :turn_on(switch) => Phrase { verb: "Turn", thing: switch_name(switch), ending: " on." }
-    :unplug(which) => Phrase { verb: "Unplug", thing: "the {which.label}", ending: "." }
-    :plug_in(which) => Phrase { verb: "Plug", thing: "the {which.label}", ending: " back in." }
-    :replace_fuse => Phrase { verb: "Replace", thing: "the fuse", ending: "." }
+    :change(:turn_off(switch)) => Phrase("Turn", switch_name(switch), [:text(" off.")])
+    :change(:turn_on(switch)) => Phrase("Turn", switch_name(switch), [:text(" on.")])
+    :change(:unplug(which)) => Phrase("Unplug", "the {which.label}", [:text(".")])
+    :change(:plug_in(which)) => Phrase("Plug", "the {which.label}", [:text(" back in.")])
+    :change(:replace_fuse) => Phrase("Replace", "the fuse", [:text(".")])
+    :turn_dial(mode) => Phrase("Turn", "the dial", [:text(" to {mode.name}.")])
+    :move_black(to) => Phrase("Move", "the black probe", [:text(" to "), :point(to), :text(".")])
+    :take_reading(mode, red, black) => Phrase("Read", mode.name, [
+      :text(" with red on "),
+      :point(red),
+      :text(" and black on "),
+      :point(black),
+      :text("."),
+    ])
+    :watch_lamps => Phrase("Watch", "the lamps", [:text(".")])
   }
 }
 

@@ -1,5 +1,6 @@
 import ./circuit/model { Model }
 import ./circuit/setup { all_off, all_on, every_setup }
+import ./rules/steps { Change }
 
 test "meter readings have their units" {
   expect outcome_text(:centivolts(-1205), all_on) == "-12.05 V"
@@ -62,14 +63,35 @@ test "a setup says what's on, what's unplugged and whether the fuse has gone" {
   expect setup_text(Setup { ..all_off, is_fuse_blown: true }) == "All switches off, fuse blown"
 }
 
+// The sentences for these steps, with each point that's picked out in brackets.
+fn said(steps: [Step]) -> List<Text> {
+  step_sentences(steps).map(sentence => {
+    pieces = sentence.map(words => match words {
+      :text(text) => text
+      :point(point) => "[{point.label}]"
+    })
+
+    pieces.join("")
+  })
+}
+
+fn said_of(changes: [Change]) -> List<Text> { said(changes.map(change => Step.change(change))) }
+
 test "steps keep their order, and those of one kind share a sentence" {
-  expect step_sentences([]) == []
-  expect step_sentences([:turn_off(:right_turn), :turn_off(:tail), :turn_on(:left_turn)])
+  expect said_of([]) == []
+  expect said_of([:turn_off(:right_turn), :turn_off(:tail), :turn_on(:left_turn)])
     == ["Turn the right turn switch and the tail switch off.", "Turn the left turn switch on."]
-  expect step_sentences([:unplug(:left_lamp), :plug_in(:trailer), :replace_fuse])
+  expect said_of([:unplug(:left_lamp), :plug_in(:trailer), :replace_fuse])
     == ["Unplug the left lamp.", "Plug the trailer back in.", "Replace the fuse."]
-  expect step_sentences(Switch.all.map(switch => Step.turn_on(switch)))
-    == ["Turn all the switches on."]
-  expect step_sentences(Connector.all.map(connector => Step.plug_in(connector)))
+  expect said_of(Switch.all.map(switch => Change.turn_on(switch))) == ["Turn all the switches on."]
+  expect said_of(Connector.all.map(connector => Change.plug_in(connector)))
     == ["Plug the trailer, the right lamp and the left lamp back in."]
+}
+
+test "the meter's steps and the lamps' each have a sentence, which picks out its points" {
+  expect said([:change(:turn_off(:tail)), :turn_dial(:ohms), :move_black(:frame)])
+    == ["Turn the tail switch off.", "Turn the dial to ohms.", "Move the black probe to [Frame]."]
+  expect said([:take_reading(:volts, :tongue, :battery_minus)])
+    == ["Read volts with red on [Tongue] and black on [Battery −]."]
+  expect said([:watch_lamps]) == ["Watch the lamps."]
 }

@@ -3,9 +3,7 @@ import icons { Icon }
 import ../circuit/faults { Fault }
 import ../rules/coach { Suggestion }
 import ../state/advice
-import ../state/game
-import ../state/meter
-import ../wording
+import ../wording { Sentence }
 
 pub view CoachCard(suspects: [Fault]) {
   <section class="coach" aria-label="Hint">
@@ -34,25 +32,9 @@ pub view CoachCard(suspects: [Fault]) {
 
 view SuggestedCheck(suggestion: Suggestion, suspects: [Fault]) {
   <ol class="suggestion">
-    for sentence in wording.step_sentences(game.current.steps_for(suggestion)) {
-      <li>{sentence}</li>
+    for i, sentence in wording.step_sentences(advice.steps_left(suggestion)) key i {
+      <li><StepSentence sentence={sentence}/></li>
     }
-    // The meter reads as soon as the red probe touches down, so the rest of it is set first.
-    if suggestion.check.method is :meter(mode, _, black) {
-      if meter.hookup.mode != mode { <li>"Turn the dial to {mode.name}."</li> }
-      if meter.hookup.black != black {
-        <li>"Move the black probe to " <b>{black.label}</b> "."</li>
-      }
-    }
-    <li>
-      match suggestion.check.method {
-        :look => "Watch the lamps."
-        :meter(mode, red, black) => {
-          "Read {mode.name} with red on " <b>{red.label}</b>
-          " and black on " <b>{black.label}</b> "."
-        }
-      }
-    </li>
   </ol>
   <p class="setup">"{wording.setup_text(suggestion.check.setup)}:"</p>
   <ul class="branches">
@@ -65,4 +47,13 @@ view SuggestedCheck(suggestion: Suggestion, suspects: [Fault]) {
     }
   </ul>
   <button class="small" autofocus on.click={advice.follow()}>"Do it for me"</button>
+}
+
+view StepSentence(sentence: Sentence) {
+  for i, words in sentence key i {
+    match words {
+      :text(text) => "{text}"
+      :point(point) => <b>{point.label}</b>
+    }
+  }
 }

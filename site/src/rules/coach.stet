@@ -88,8 +88,8 @@ fn checks_to_try(suspects: [Fault], current: Setup) -> List<Check> {
 // The first bench on the way to `wanted` whose lamps would safely tell some suspects apart.
 fn first_telling_bench(suspects: [Fault], current: Setup, wanted: Setup) -> Setup? {
   var bench = current
-  for step in steps.between(current, wanted) {
-    bench = step.applied_to(bench)
+  for change in steps.changes_between(current, wanted) {
+    bench = change.applied_to(bench)
     look = Check { setup: bench, method: :look }
     sights = suspects.map(suspect => outcome_of(suspect, look))
     if Set.of(sights).size > 1 and not sights.has(:fuse_blew) { return bench }

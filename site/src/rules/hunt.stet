@@ -163,17 +163,23 @@ pub fn Hunt.suggestion(self) -> Suggestion? {
   coach.suggest(@notebook.suspects, @setup)
 }
 
-// What's still to be changed on the bench before the suggestion's check can be made.
-pub fn Hunt.steps_for(self, suggestion: Suggestion) -> List<Step> {
-  steps.between(@setup, suggestion.check.setup)
+// What's still to be done for a suggestion, with the meter's dial and black probe as they are.
+pub fn Hunt.steps_for(self, suggestion: Suggestion, dial: Mode, black: Point) -> List<Step> {
+  steps.to_make(suggestion.check, @setup, dial, black)
 }
 
 // Hints use only what the trainee could know: two hunts that look the same to him get the same
 // suggestion and the same steps, whatever their faults are.
-pub proof fn hints_ignore_the_fault(one: Hunt, other: Hunt, showing: Suggestion) {
+pub proof fn hints_ignore_the_fault(
+  one: Hunt,
+  other: Hunt,
+  showing: Suggestion,
+  dial: Mode,
+  black: Point,
+) {
   require identical(one.notebook, other.notebook) and identical(one.setup, other.setup)
   claim identical(one.suggestion(), other.suggestion())
-  claim identical(one.steps_for(showing), other.steps_for(showing))
+  claim identical(one.steps_for(showing, dial, black), other.steps_for(showing, dial, black))
 }
 
 // Two hunts that are under way in one course, with the same readings and the same bench. Their
@@ -187,14 +193,20 @@ spec fn are_twins(one: Hunt, other: Hunt) -> Bool {
 
 // Until the answer, a hunt gives out nothing that the readings haven't shown. This covers each pub
 // field, and each method that package.stet lets the page call, so a new one needs a line here.
-pub proof fn only_readings_tell(one: Hunt, other: Hunt, showing: Suggestion) {
+pub proof fn only_readings_tell(
+  one: Hunt,
+  other: Hunt,
+  showing: Suggestion,
+  dial: Mode,
+  black: Point,
+) {
   require are_twins(one, other)
   claim identical(one.notebook, other.notebook)
   claim if one.lamps() returns these and other.lamps() returns those { these == those }
   claim one.has_fuse_to_lose() == other.has_fuse_to_lose()
   claim one.ending() is none and other.ending() is none
   claim identical(one.suggestion(), other.suggestion())
-  claim identical(one.steps_for(showing), other.steps_for(showing))
+  claim identical(one.steps_for(showing, dial, black), other.steps_for(showing, dial, black))
 
   notebook.readings_settle_all(one.notebook, other.notebook)
 

@@ -7,8 +7,8 @@ import ./jobs { Job }
 fn checks_by_following(job: Job) -> Int {
   var current = Hunt(job)
   while current.suggestion() is some(suggestion) {
-    for step in current.steps_for(suggestion) {
-      current.play(:arrange(step.applied_to(current.setup)))
+    for step in current.steps_for(suggestion, :volts, :battery_minus) {
+      if step is :change(change) { current.play(:arrange(change.applied_to(current.setup))) }
     }
 
     if suggestion.check.method is :meter(mode, red, black) {

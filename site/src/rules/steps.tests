@@ -16,8 +16,8 @@ test "with any fault, the steps from one safe setup to another get there and spa
         // No step blows a fuse, so there's no way to such a setup.
         if wanted.is_fuse_blown and not start.is_fuse_blown { continue }
         var bench = start
-        for step in between(start, wanted) {
-          bench = step.applied_to(bench)
+        for change in changes_between(start, wanted) {
+          bench = change.applied_to(bench)
           expect safe.has(bench)
         }
 
@@ -30,12 +30,25 @@ test "with any fault, the steps from one safe setup to another get there and spa
 test "taking any step leaves the others as they were" {
   for bench in every_setup() {
     for wanted in every_setup() {
-      steps = between(bench, wanted)
-      for taken in steps {
-        expect between(taken.applied_to(bench), wanted) == steps.filter(step => step != taken)
+      changes = changes_between(bench, wanted)
+      for taken in changes {
+        expect changes_between(taken.applied_to(bench), wanted)
+          == changes.filter(other => other != taken)
       }
     }
   }
+}
+
+test "the bench comes first, then a wrong dial or black probe, and then the check" {
+  reading = Check { setup: all_on, method: :meter(:ohms, :tongue, :frame) }
+  (bench, last) = (all_on.flipping(:tail), Step.take_reading(:ohms, :tongue, :frame))
+  expect to_make(reading, bench, :volts, :tongue)
+    == [:change(:turn_on(:tail)), :turn_dial(:ohms), :move_black(:frame), last]
+  expect to_make(reading, all_on, :volts, :frame) == [:turn_dial(:ohms), last]
+  expect to_make(reading, all_on, :ohms, :tongue) == [:move_black(:frame), last]
+  expect to_make(reading, all_on, :ohms, :frame) == [last]
+  expect to_make(Check { setup: all_on, method: :look }, bench, :ohms, :frame)
+    == [:change(:turn_on(:tail)), :watch_lamps]
 }
 
 // Follows each suggestion step by step, until the fault is found. Each has to cost just one check,
@@ -44,8 +57,9 @@ fn follow_suggestions(edit current: Hunt) {
   while current.notebook.suspects.size > 1 {
     (suspects, written) = (copy current.notebook.suspects, current.notebook.entries.size)
     suggestion = current.suggestion() else panic("there's no suggestion")
-    for step in current.steps_for(suggestion) {
-      next = step.applied_to(current.setup)
+    for step in current.steps_for(suggestion, :volts, :battery_minus) {
+      :change(change) = step else continue
+      next = change.applied_to(current.setup)
       current.play(:arrange(next))
       expect current.setup == next
     }

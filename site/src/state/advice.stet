@@ -2,6 +2,7 @@
 // on to ask for a suggestion, which is a check that splits them.
 import ../circuit/faults { Fault }
 import ../rules/coach { Suggestion }
+import ../rules/steps { Step }
 import ./game
 import ./meter
 
@@ -36,18 +37,24 @@ pub fn ask_for_suggestion() {
 
 pub fn dismiss() { @asked = none }
 
+pub fn steps_left(showing: Suggestion) -> List<Step> {
+  game.current.steps_for(showing, meter.hookup.mode, meter.hookup.black)
+}
+
 // This takes the steps one by one, so the lamps show all that they would if it were done by hand.
 pub fn follow() {
   showing = @suggestion else return
   var bench = game.current.setup
-  for step in game.current.steps_for(showing) {
-    bench = step.applied_to(bench)
-    game.play(:arrange(bench))
-  }
-
-  if showing.check.method is :meter(mode, red, black) {
-    meter.turn_to(mode)
-    meter.touch(:black, black)
-    meter.touch(:red, red)
+  for step in steps_left(showing) {
+    match step {
+      :change(change) => {
+        bench = change.applied_to(bench)
+        game.play(:arrange(bench))
+      }
+      :turn_dial(mode) => meter.turn_to(mode)
+      :move_black(point) => meter.touch(:black, point)
+      :take_reading(_, red, _) => meter.touch(:red, red)
+      :watch_lamps => {}
+    }
   }
 }
