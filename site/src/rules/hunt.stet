@@ -54,18 +54,11 @@ pub fn Hunt.new(job: Job) -> Hunt {
   claim result.notebook.entries[0].reading.check == Check { setup: job.arrival, method: :look }
   claim result.setup == settled(job.arrival, job.fault)
 
-  // The bench has no power until it's arranged.
-  unpowered = Setup { ..job.arrival, is_fuse_blown: true }
-  var hunt = Hunt {
-    fault: job.fault,
-    verdict: none,
-    setup: unpowered,
-    notebook: Notebook(job.course),
-  }
-
-  hunt.write_down(hunt.observe(job.arrival, :look))
-  hunt.arrange(job.arrival)
-  hunt
+  look = Check { setup: job.arrival, method: :look }
+  complaint = Reading { check: look, outcome: outcome_of(job.fault, look) }
+  var notebook = Notebook(job.course)
+  notebook.add(complaint)
+  Hunt { fault: job.fault, verdict: none, setup: bench_after(complaint), notebook }
 }
 
 pub fn Hunt.play(edit self, move: Move) {
@@ -113,6 +106,89 @@ pub fn Hunt.play(edit self, move: Move) {
   }
 }
 
+// Whether the fuse is good, and the hunt isn't over.
+pub fn Hunt.has_fuse_to_lose(self) -> Bool { @verdict is none and not @setup.is_fuse_blown }
+
+// How the lamps look now.
+pub fn Hunt.lamps(self) -> Outcome { @observe(@setup, :look).outcome }
+
+pub fn Hunt.ending(self) -> Ending? {
+  claim (result is none) == (@verdict is none)
+  claim if result is some(ending) { ending.fault == @fault and @verdict == ending.verdict }
+
+  Ending { fault: @fault, verdict: try @verdict }
+}
+
+pub fn Hunt.suggestion(self) -> Suggestion? {
+  claim if result is some(suggestion) { coach.is_sound(suggestion, @notebook.suspects) }
+  claim if result is some(suggestion) {
+    @setup.is_fuse_blown or not suggestion.check.setup.is_fuse_blown
+  }
+
+  coach.suggest(@notebook.suspects, @setup)
+}
+
+// What's still to be done for a suggestion, with the meter's dial and black probe as they are.
+pub fn Hunt.steps_for(self, suggestion: Suggestion, dial: Mode, black: Point) -> List<Step> {
+  steps.to_make(suggestion.check, @setup, dial, black)
+}
+
+// The notebook of someone who follows every suggestion.
+pub fn coached(job: Job) -> Notebook {
+  var hunt = Hunt(job)
+  while hunt.suggestion() is some(suggestion) {
+    hunt.play(:arrange(suggestion.check.setup))
+    if suggestion.check.method is :meter(mode, red, black) { hunt.play(:measure(mode, red, black)) }
+  }
+
+  hunt.notebook
+}
+
+// The trainee sees the lamps after every change. That's written down if it tells him something
+// new, or if it costs a fuse.
+fn Hunt.arrange(edit self, setup: Setup) {
+  proved require @verdict is none
+  claim @notebook.adds_just((old self).news_from(:arrange(setup)), old @notebook)
+
+  seen = @observe(setup, :look)
+  has_blown = seen.outcome == :fuse_blew
+  if has_blown or @notebook.suspects.any(suspect => not fits(suspect, seen)) { @write_down(seen) }
+  @setup = bench_after(seen)
+}
+
+// A fuse that's seen to blow stays blown.
+fn bench_after(seen: Reading) -> Setup {
+  bench = seen.check.setup
+  Setup { ..bench, is_fuse_blown: bench.is_fuse_blown or seen.outcome == :fuse_blew }
+}
+
+fn Hunt.observe(self, setup: Setup, method: Method) -> Reading {
+  check = Check { setup, method }
+  Reading { check, outcome: outcome_of(@fault, check) }
+}
+
+// A check that's repeated shows what it did before, so it isn't written down again.
+fn Hunt.write_down(edit self, reading: Reading) {
+  proved require reading.outcome == outcome_of(@fault, reading.check)
+  spec news = if (old @notebook).has_check(reading.check) { none } else { some(reading.check) }
+  claim @notebook.adds_just(news, old @notebook)
+  claim @notebook.keeps_all_that_fit(reading, old @notebook)
+  claim every suspect in @notebook.suspects { fits(suspect, reading) }
+
+  if @notebook.recall(reading.check) is none { @notebook.add(reading) }
+}
+
+fn Hunt.judge(self, accused: Fault) -> Verdict {
+  claim (result is :wrong(_)) == (accused != @fault)
+  claim result is :proved | :lucky or result == :wrong(accused)
+  claim (result == :proved) == every suspect in @notebook.suspects { suspect == accused }
+
+  if accused != @fault { return :wrong(accused) }
+  if @notebook.suspects.all(suspect => suspect == accused) { :proved } else { :lucky }
+}
+
+// The rest of this file is only for the claims and the proofs.
+
 // How the bench stands once the current has had its way with the fuse.
 spec fn settled(setup: Setup, fault: Fault) -> Setup {
   Setup { ..setup, is_fuse_blown: setup.is_fuse_blown or Trailer(fault, setup).blows_fuse() }
@@ -141,58 +217,19 @@ spec fn Hunt.news_from(self, move: Move) -> Check? {
 // Only a proof can ask this.
 pub spec fn Hunt.hides(self, fault: Fault) -> Bool { @fault == fault }
 
-// Whether the fuse is good, and the hunt isn't over.
-pub fn Hunt.has_fuse_to_lose(self) -> Bool { @verdict is none and not @setup.is_fuse_blown }
-
-// How the lamps look now.
-pub fn Hunt.lamps(self) -> Outcome { @observe(@setup, :look).outcome }
-
-pub fn Hunt.ending(self) -> Ending? {
-  claim (result is none) == (@verdict is none)
-  claim if result is some(ending) { ending.fault == @fault and @verdict == ending.verdict }
-
-  Ending { fault: @fault, verdict: try @verdict }
+// Two hunts in one course, with the same readings and the same bench. Their faults may differ.
+spec fn look_alike(one: Hunt, other: Hunt) -> Bool {
+  one.setup == other.setup and one.notebook.has_readings_of(other.notebook)
 }
 
-pub fn Hunt.suggestion(self) -> Suggestion? {
-  claim if result is some(suggestion) { coach.is_sound(suggestion, @notebook.suspects) }
-  claim if result is some(suggestion) {
-    @setup.is_fuse_blown or not suggestion.check.setup.is_fuse_blown
-  }
-
-  coach.suggest(@notebook.suspects, @setup)
-}
-
-// What's still to be done for a suggestion, with the meter's dial and black probe as they are.
-pub fn Hunt.steps_for(self, suggestion: Suggestion, dial: Mode, black: Point) -> List<Step> {
-  steps.to_make(suggestion.check, @setup, dial, black)
-}
-
-// Hints use only what the trainee could know: two hunts that look the same to him get the same
-// suggestion and the same steps, whatever their faults are.
-pub proof fn hints_ignore_the_fault(
-  one: Hunt,
-  other: Hunt,
-  showing: Suggestion,
-  dial: Mode,
-  black: Point,
-) {
-  require identical(one.notebook, other.notebook) and identical(one.setup, other.setup)
-  claim identical(one.suggestion(), other.suggestion())
-  claim identical(one.steps_for(showing, dial, black), other.steps_for(showing, dial, black))
-}
-
-// Two hunts that are under way in one course, with the same readings and the same bench. Their
-// faults may differ.
+// Twins look alike, and are both under way.
 spec fn are_twins(one: Hunt, other: Hunt) -> Bool {
-  one.verdict is none
-    and other.verdict is none
-    and one.setup == other.setup
-    and one.notebook.has_readings_of(other.notebook)
+  look_alike(one, other) and one.verdict is none and other.verdict is none
 }
 
-// Until the answer, a hunt gives out nothing that the readings haven't shown. This covers each pub
-// field, and each method that package.stet lets the page call, so a new one needs a line here.
+// Hints use only what the trainee could know, and until the answer a hunt gives out nothing else
+// that the readings haven't shown. This covers each pub field, and each method that package.stet
+// lets the page call, so a new one needs a line here.
 pub proof fn only_readings_tell(
   one: Hunt,
   other: Hunt,
@@ -200,13 +237,13 @@ pub proof fn only_readings_tell(
   dial: Mode,
   black: Point,
 ) {
-  require are_twins(one, other)
+  require look_alike(one, other)
   claim identical(one.notebook, other.notebook)
   claim if one.lamps() returns these and other.lamps() returns those { these == those }
-  claim one.has_fuse_to_lose() == other.has_fuse_to_lose()
-  claim one.ending() is none and other.ending() is none
   claim identical(one.suggestion(), other.suggestion())
   claim identical(one.steps_for(showing, dial, black), other.steps_for(showing, dial, black))
+  claim if are_twins(one, other) { one.has_fuse_to_lose() == other.has_fuse_to_lose() }
+  claim if are_twins(one, other) { one.ending() is none and other.ending() is none }
 
   notebook.readings_settle_all(one.notebook, other.notebook)
 
@@ -214,7 +251,7 @@ pub proof fn only_readings_tell(
   prove one.notebook.suspects.has(other.fault)
 }
 
-// Two such hunts stay alike for as long as each move shows the same in both. So the fault doesn't
+// Twins stay alike for as long as each move shows the same in both. So the fault doesn't
 // decide whether a check is written down, or how the bench ends up.
 pub proof fn twins_stay_alike(one: Hunt, other: Hunt, move: Move, check: Check) {
   require are_twins(one, other) and check_made_by(move, one.setup) == check
@@ -230,52 +267,4 @@ fn Hunt.after(self, move: Move) -> Hunt {
   var changed = self
   changed.play(move)
   changed
-}
-
-// The notebook of someone who follows every suggestion.
-pub fn coached(job: Job) -> Notebook {
-  var hunt = Hunt(job)
-  while hunt.suggestion() is some(suggestion) {
-    hunt.play(:arrange(suggestion.check.setup))
-    if suggestion.check.method is :meter(mode, red, black) { hunt.play(:measure(mode, red, black)) }
-  }
-
-  hunt.notebook
-}
-
-// The trainee sees the lamps after every change. That's written down if it tells him something
-// new, or if it costs a fuse.
-fn Hunt.arrange(edit self, setup: Setup) {
-  proved require @verdict is none
-  claim @notebook.adds_just((old self).news_from(:arrange(setup)), old @notebook)
-
-  seen = @observe(setup, :look)
-  has_blown = seen.outcome == :fuse_blew
-  if has_blown or @notebook.suspects.any(suspect => not fits(suspect, seen)) { @write_down(seen) }
-  @setup = Setup { ..setup, is_fuse_blown: setup.is_fuse_blown or has_blown }
-}
-
-fn Hunt.observe(self, setup: Setup, method: Method) -> Reading {
-  check = Check { setup, method }
-  Reading { check, outcome: outcome_of(@fault, check) }
-}
-
-// A check that's repeated shows what it did before, so it isn't written down again.
-fn Hunt.write_down(edit self, reading: Reading) {
-  proved require reading.outcome == outcome_of(@fault, reading.check)
-  spec news = if (old @notebook).has_check(reading.check) { none } else { some(reading.check) }
-  claim @notebook.adds_just(news, old @notebook)
-  claim @notebook.keeps_all_that_fit(reading, old @notebook)
-  claim every suspect in @notebook.suspects { fits(suspect, reading) }
-
-  if @notebook.recall(reading.check) is none { @notebook.add(reading) }
-}
-
-fn Hunt.judge(self, accused: Fault) -> Verdict {
-  claim (result is :wrong(_)) == (accused != @fault)
-  claim result is :proved | :lucky or result == :wrong(accused)
-  claim (result == :proved) == every suspect in @notebook.suspects { suspect == accused }
-
-  if accused != @fault { return :wrong(accused) }
-  if @notebook.suspects.all(suspect => suspect == accused) { :proved } else { :lucky }
 }
