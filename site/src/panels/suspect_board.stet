@@ -6,7 +6,8 @@ import ../rules/notebook { Entry, Notebook }
 import ../wording
 
 pub view SuspectBoard(notebook: Notebook, step: Int, truth: Fault, on.select: Int) {
-  (complaint, entry) = (notebook.entries[0], notebook.entries[step])
+  entry = notebook.entries[step]
+  never_fit = notebook.crossed_off_by_complaint()
 
   <section class="board" aria-label="Suspects">
     <header>
@@ -29,14 +30,14 @@ pub view SuspectBoard(notebook: Notebook, step: Int, truth: Fault, on.select: In
       <h3 aria-live="polite">{summary(entry, step)}</h3>
     </header>
     <ul class="suspects">
-      for fault in complaint.left key fault.label() {
+      for fault in notebook.left_by_complaint() key fault.label() {
         <SuspectCard fault={fault} entry={entry} is_true={fault == truth}/>
       }
     </ul>
     <details>
-      <summary>"The {complaint.crossed_off.size} faults that never fit the complaint"</summary>
+      <summary>"The {never_fit.size} faults that never fit the complaint"</summary>
       <ul class="never">
-        for fault in complaint.crossed_off key fault.label() { <li><s>{fault.label()}</s></li> }
+        for fault in never_fit key fault.label() { <li><s>{fault.label()}</s></li> }
       </ul>
     </details>
   </section>

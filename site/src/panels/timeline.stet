@@ -15,7 +15,7 @@ pub view Timeline(notebook: Notebook, step: Int, on.select: Int) {
           <span class="effect">
             // There's a pip for each suspect that the complaint left, so they line up in columns.
             <span class="pips" aria-hidden="true">
-              for i, fault in notebook.entries[0].left key i {
+              for i, fault in notebook.left_by_complaint() key i {
                 <span class="pip {entry.fate_of(fault).name}"></span>
               }
             </span>

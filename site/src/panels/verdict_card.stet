@@ -5,7 +5,7 @@ import ../rules/notebook { Notebook }
 import ./par_line { ParLine }
 
 pub view VerdictCard(ending: Ending, notebook: Notebook, coached: Notebook) {
-  checks = notebook.checks()
+  checks = notebook.checks().size
 
   <hgroup>
     <p class="eyebrow verdict {tone(ending.verdict)}">{headline(ending.verdict)}</p>
@@ -14,10 +14,8 @@ pub view VerdictCard(ending: Ending, notebook: Notebook, coached: Notebook) {
     <ParLine notebook={notebook} verdict={ending.verdict}/>
   </hgroup>
   <dl class="tally">
-    <div><dt>"You made"</dt><dd>{checks.size.with_noun("check", "checks")}</dd></div>
-    <div>
-      <dt>"Useful"</dt><dd>"{checks.count(entry => entry.has_narrowed())} of {checks.size}"</dd>
-    </div>
+    <div><dt>"You made"</dt><dd>{checks.with_noun("check", "checks")}</dd></div>
+    <div><dt>"Useful"</dt><dd>"{notebook.useful_check_count()} of {checks}"</dd></div>
     <div><dt>"Coach needs"</dt><dd>{coached.checks().size.with_noun("check", "checks")}</dd></div>
   </dl>
 }

@@ -128,8 +128,14 @@ pub fn Notebook.recall(self, check: Check) -> Outcome? {
 // The reading that the trailer came in with.
 pub fn Notebook.complaint(self) -> Reading { @entries[0].reading }
 
+pub fn Notebook.left_by_complaint(self) -> [Fault] { @entries[0].left }
+
+pub fn Notebook.crossed_off_by_complaint(self) -> [Fault] { @entries[0].crossed_off }
+
 // The entries after the complaint.
 pub fn Notebook.checks(self) -> [Entry] { @entries[1..] }
+
+pub fn Notebook.useful_check_count(self) -> Int { @checks().count(entry => entry.has_narrowed()) }
 
 // The position of the entry that crossed a fault off.
 pub fn Notebook.crossed_off_at(self, fault: Fault) -> Size? {

@@ -6,7 +6,7 @@ import ./notebook { Notebook }
 // Par is the most checks that following the coach takes, with any suspect that fits the complaint.
 // Asking him would hold up each trailer's arrival, so this counts halvings of those suspects. That
 // comes to the same for every job that there is, and par.tests tries them all.
-pub fn of(notebook: Notebook) -> Int { halvings(notebook.entries[0].left.size) }
+pub fn of(notebook: Notebook) -> Int { halvings(notebook.left_by_complaint().size) }
 
 // Par gives nothing away that the complaint hasn't: it's the same in any two notebooks of one
 // course that begin alike, whatever their faults are, and whatever has been done since.

@@ -127,7 +127,9 @@ spec fn adds_score(ended: Hunt, earlier: [Score], later: [Score]) -> Bool {
 }
 
 fn score_of(ended: Hunt) -> Score? {
-  checks = ended.notebook.checks()
-  useful_checks = checks.count(entry => entry.has_narrowed())
-  Score { ending: try ended.ending(), checks: checks.size, useful_checks }
+  Score {
+    ending: try ended.ending(),
+    checks: ended.notebook.checks().size,
+    useful_checks: ended.notebook.useful_check_count(),
+  }
 }
