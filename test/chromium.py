@@ -4,6 +4,7 @@ import functools
 import http.server
 import json
 import os
+import pathlib
 import shutil
 import subprocess
 import sys
@@ -15,12 +16,13 @@ SCORE = {
     "ending": {"fault": {"broken": "strap"}, "verdict": "gave_up"}, "checks": 0, "useful_checks": 0,
 }
 SLOTS = {"basic": "course", "advanced": "advanced-course"}
+IN_PAGE = pathlib.Path(__file__).with_name("in_page.js").read_text()
 
 
 class Browser:
     """One tab of Chromium, which is driven by the DevTools protocol over pipes 3 and 4."""
 
-    def __init__(self, profile):
+    def __init__(self, profile, address):
         named = os.environ.get("CHROME") or os.environ.get("CHROME_PATH")
         found = map(shutil.which, ["chromium", "chromium-browser", "google-chrome"])
         program = named or next(filter(None, found), None) or sys.exit("Chromium wasn't found.")
@@ -33,10 +35,12 @@ class Browser:
             stdin=subprocess.PIPE,
             stdout=subprocess.PIPE,
         )
+        self.address = address
         self.unread, self.events, self.session = b"", [], {}
         target = self.call("Target.createTarget", url="about:blank")
         self.session = self.call("Target.attachToTarget", flatten=True, **target)
         self.call("Page.enable")
+        self.call("Page.addScriptToEvaluateOnNewDocument", source=IN_PAGE)
 
     def receive(self):
         while b"\0" not in self.unread:
@@ -56,10 +60,10 @@ class Browser:
             sys.exit(f"{method} failed: {reply}")
         return reply["result"]
 
-    def open_trailer(self, address, trailer, level="basic"):
+    def open_trailer(self, trailer, course="basic"):
         saved = {
-            SLOTS[level]: {"level": level, "finished": [SCORE] * (trailer - 1), "moves": []},
-            "chosen-course": {"level": level},
+            SLOTS[course]: {"level": course, "finished": [SCORE] * (trailer - 1), "moves": []},
+            "chosen-course": {"level": course},
         }
         source = "".join(
             f"localStorage.setItem('{key}', {json.dumps(json.dumps(value))});"
@@ -67,23 +71,24 @@ class Browser:
         )
         script = self.call("Page.addScriptToEvaluateOnNewDocument", source=source)
         self.events.clear()
-        self.call("Page.navigate", url=address)
+        self.call("Page.navigate", url=self.address)
         while "Page.loadEventFired" not in self.events:
             self.receive()
         self.call("Page.removeScriptToEvaluateOnNewDocument", **script)
+        self.evaluate("tester.waitForDiagram()")
 
     def evaluate(self, code):
         reply = self.call("Runtime.evaluate", expression=code, awaitPromise=True, returnByValue=True)
-        return reply["result"]["value"]
+        return reply["result"].get("value")
 
     def close(self):
         self.process.communicate()  # Chromium ends when its pipe is closed.
 
 
 @contextlib.contextmanager
-def open_browser():
+def open_browser(address):
     with tempfile.TemporaryDirectory(ignore_cleanup_errors=True) as profile:
-        with contextlib.closing(Browser(profile)) as browser:
+        with contextlib.closing(Browser(profile, address)) as browser:
             yield browser
 
 

@@ -5,21 +5,12 @@ A control may have an invisible margin, but not over another one. This tries the
 then all round the red probe on each test point, with the connectors plugged in and unplugged. A page
 test can't ask what's under the pointer.
 """
-import sys
-
-from chromium import open_browser, serve_site
-
-# There are 34 test points, 3 switches, 3 connectors, 2 probes and the fuse.
-CONTROL_COUNT = 43
+from controls import CONTROL_COUNT, counted
+from hands import Hand
+from runner import check, note_mistake
 
 SURVEY = """(async () => {
-  const all = selector => [...document.querySelectorAll(selector)];
-  const settle = () => new Promise(done => setTimeout(done, 0));
-  const click = async control => {
-    control.dispatchEvent(new PointerEvent("click", { bubbles: true }));
-    await settle();
-    for (const animation of document.getAnimations()) animation.finish();
-  };
+  const { all, click } = tester;
   const controlOf = shape => {
     const control = shape?.closest("[role=button], .probe");
     return control?.getAttribute("aria-label") ?? control?.getAttribute("class");
@@ -42,7 +33,6 @@ SURVEY = """(async () => {
     }
   };
 
-  while (!document.querySelector("#diagram")) await settle();
   for (const _ of ["plugged in", "unplugged"]) {
     survey(document.querySelector("#diagram"));
     for (const point of all(".pad")) {
@@ -54,13 +44,14 @@ SURVEY = """(async () => {
   return { seen: [...seen], mistakes: [...mistakes] };
 })()"""
 
-with open_browser() as browser:
-    window = {"width": 1600, "height": 900, "deviceScaleFactor": 1, "mobile": False}
-    browser.call("Emulation.setDeviceMetricsOverride", **window)
-    browser.open_trailer(serve_site(), 1)
-    found = browser.evaluate(SURVEY)
 
-if found["mistakes"]:
-    sys.exit("\n".join(found["mistakes"]))
-if len(found["seen"]) != CONTROL_COUNT:
-    sys.exit(f"There should be {CONTROL_COUNT} controls, but these were seen: {found['seen']}")
+def survey(browser, window):
+    hand = Hand(browser, window=window)
+    hand.open_trailer(1)
+    found = hand.ask(SURVEY)
+    for mistake in found["mistakes"]:
+        note_mistake(mistake)
+    counted(found["seen"], CONTROL_COUNT)
+
+
+check(survey, [(1600, 900)])

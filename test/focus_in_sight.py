@@ -4,11 +4,10 @@
 It goes forward and then back through every screen, in several windows and at several zooms. A page
 test can't ask what's on top at a spot.
 """
-import sys
-from concurrent.futures import ThreadPoolExecutor
-
-from chromium import open_browser, serve_site
-from hands import Hand, labeled
+import controls
+from controls import labeled
+from hands import Hand
+from runner import check, note_mistake
 
 WINDOWS = [(1400, 700), (1050, 500), (700, 900), (390, 844)]
 
@@ -17,7 +16,7 @@ WINDOWS = [(1400, 700), (1050, 500), (700, 900), (390, 844)]
 # other, as a probe does on its point.
 LOOK = """(() => {
   const focused = document.activeElement, diagram = focused.closest("#diagram");
-  const nameOf = one => one.getAttribute("aria-label") ?? one.textContent.slice(0, 40);
+  const nameOf = one => tester.nameOf(one).slice(0, 40);
   if (focused == document.body) return [];
   const box = focused.getBoundingClientRect();
   const room = (diagram?.closest(".floor") ?? document.body).getBoundingClientRect();
@@ -33,14 +32,11 @@ LOOK = """(() => {
   return [nameOf(focused), null];
 })()"""
 
-address = serve_site()
-mistakes = []
-
 
 def tab_through(hand, screen, least):
     width = hand.box("#diagram")["width"]
     for is_backward in (False, True):
-        hand.ask("document.querySelector('.courses button').focus() ?? null")
+        hand.ask("document.querySelector('.courses button').focus()")
         reached = 0
         for _ in range(100):
             hand.press_tab(is_backward)
@@ -51,33 +47,28 @@ def tab_through(hand, screen, least):
                 break
             reached += 1
             if cover:
-                mistakes.append(f'{screen}: "{name}" is hidden by {cover}.')
+                note_mistake(f'{screen}: "{name}" is hidden by {cover}.')
         if reached < least:
-            mistakes.append(f"{screen}: Tab reached only {reached} controls.")
+            note_mistake(f"{screen}: Tab reached only {reached} controls.")
     if abs(hand.box("#diagram")["width"] - width) > 0.01:
-        mistakes.append(f"{screen}: the diagram changed its scale.")
+        note_mistake(f"{screen}: the diagram changed its scale.")
 
 
-def try_window(window):
-    with open_browser() as browser:
-        hand, size = Hand(browser, window=window), "%d × %d" % window
-        hand.open_trailer(address, 1)
-        for name in hand.labels(".pressable:has(.pad)")[:10]:
-            hand.click(labeled(name))
-        for words in ("Hint", "Suggest a check"):
-            hand.click_button(words)
-        for zoom in (1, 2, 4):
-            tab_through(hand, f"The hunt, {size}, at {zoom}×", 50)
-            hand.click(labeled("Zoom in"))
-        hand.click(labeled("Zoom out"))
-        hand.click_button("Name the fault")
-        tab_through(hand, f"Naming the fault, {size}, at 2×", 40)
-        hand.click_button("Give up, and show me")
-        tab_through(hand, f"The replay, {size}", 15)
+def try_window(browser, window):
+    hand, size = Hand(browser, window=window), "%d × %d" % window
+    hand.open_trailer(1)
+    for point in controls.points(hand)[:10]:
+        hand.click(point)
+    for words in ("Hint", "Suggest a check"):
+        hand.click_button(words)
+    for zoom in (1, 2, 4):
+        tab_through(hand, f"The hunt, {size}, at {zoom}×", 50)
+        hand.click(labeled("Zoom in"))
+    hand.click(labeled("Zoom out"))
+    hand.click_button("Name the fault")
+    tab_through(hand, f"Naming the fault, {size}, at 2×", 40)
+    hand.click_button("Give up, and show me")
+    tab_through(hand, f"The replay, {size}", 15)
 
 
-with ThreadPoolExecutor() as pool:
-    list(pool.map(try_window, WINDOWS))
-
-if mistakes:
-    sys.exit("\n".join([*mistakes, f"That's {len(mistakes)} mistakes."]))
+check(try_window, WINDOWS)

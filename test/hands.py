@@ -5,16 +5,6 @@ been touched.
 """
 import json
 
-# Lets the page draw, and skips to the end of any glide.
-SETTLE = """new Promise(done => requestAnimationFrame(() => setTimeout(() => {
-  for (const glide of document.getAnimations()) if (glide instanceof CSSTransition) glide.finish();
-  done(null);
-})))"""
-
-
-def labeled(name):
-    return f'[aria-label="{name}"]'
-
 
 def moved(spot, right, down):
     return (spot[0] + right, spot[1] + down)
@@ -33,11 +23,8 @@ class Hand:
         browser.call("Emulation.setDeviceMetricsOverride", **screen)
         browser.call("Emulation.setTouchEmulationEnabled", enabled=is_phone, maxTouchPoints=5)
 
-    def open_trailer(self, address, trailer):
-        self.browser.open_trailer(address, trailer)
-        while not self.ask("!!document.querySelector('#diagram')"):
-            pass
-        self.is_settled = False
+    def open_trailer(self, trailer):
+        self.browser.open_trailer(trailer)
 
     def put(self, spot, finger=0):
         self.down[finger] = spot
@@ -69,21 +56,23 @@ class Hand:
 
     def ask(self, code):
         if not self.is_settled:
-            self.browser.evaluate(SETTLE)
+            self.browser.evaluate("tester.settleAfterFrame()")
             self.is_settled = True
         return self.browser.evaluate(code)
 
+    def act(self, code):
+        self.ask(code)
+        self.is_settled = False
+
     def fire(self, selector, event):
         """Sends an event straight to an element, with no pointer."""
-        self.ask(f"{find(selector)}.dispatchEvent({event})")
-        self.is_settled = False
+        self.act(f"{find(selector)}.dispatchEvent({event})")
 
     def click(self, selector):
-        self.fire(selector, "new PointerEvent('click', { bubbles: true })")
+        self.act(f"tester.click({find(selector)})")
 
     def click_button(self, words):
-        self.ask(f"{find_all('button')}.find(one => one.textContent == {words!r}).click() ?? null")
-        self.is_settled = False
+        self.act(f"tester.click(tester.control({json.dumps(words)}))")
 
     def right_click(self, selector):
         self.fire(selector, "new PointerEvent('contextmenu', { bubbles: true, cancelable: true })")
@@ -102,7 +91,7 @@ class Hand:
         return (box["x"] + box["width"] / 2, box["y"] + box["height"] / 2)
 
     def labels(self, selector):
-        return self.ask(f"{find_all(selector)}.map(one => one.getAttribute('aria-label'))")
+        return self.ask(f"{find_all(selector)}.map(tester.nameOf)")
 
     def work(self):
         """All that's saved, which is the bench and the notebook, and all that the meter shows."""
@@ -115,4 +104,4 @@ def find(selector):
 
 
 def find_all(selector):
-    return f"[...document.querySelectorAll({json.dumps(selector)})]"
+    return f"tester.all({json.dumps(selector)})"

@@ -11,9 +11,8 @@ import functools
 import json
 import re
 import sys
-from concurrent.futures import ThreadPoolExecutor
 
-from chromium import open_browser, serve_site
+from runner import in_browsers
 
 # All 111 of Advanced take too long for the gate, so slow/every_markup.sh asks for those.
 TRAILER_COUNTS = {"basic": 50, "advanced": int(sys.argv[1]) if sys.argv[1:] else 36}
@@ -50,19 +49,14 @@ NO_TIMERS_OR_CHANCE = """{
 }"""
 
 TAKE_TOUR = """async labels => {
-  const all = selector => [...document.querySelectorAll(selector)];
-  const nameOf = element => element.getAttribute("aria-label") ?? element.textContent;
-  const settle = () => new Promise(done => setTimeout(done, 0));
+  const { all, nameOf } = tester;
   const stops = [];
 
   // Painting is much of the work, and nobody's watching.
   document.adoptedStyleSheets.push(await new CSSStyleSheet().replace("body { opacity: 0 }"));
-  while (!document.querySelector("#diagram")) await settle();
-  await new Promise(done => requestAnimationFrame(() => requestAnimationFrame(done)));
   for (const label of labels) {
-    const control = all("button, [role=button]").find(element => nameOf(element) == label);
-    control?.dispatchEvent(new PointerEvent("click", { bubbles: true }));
-    await settle();
+    const control = tester.control(label);
+    if (control) await tester.click(control);
     stops.push({
       was_clicked: control != undefined,
       switches: all("[aria-label$=switch][role=button]").map(one => one.ariaPressed).join(),
@@ -83,17 +77,16 @@ def differences(one, other):
     return "\n".join(list(difflib.unified_diff(*tags, n=1, lineterm=""))[2:30])
 
 
-def take_tours(address, level, trailers):
+def take_tours(course, browser, trailers):
     tours = []
-    with open_browser() as browser:
-        browser.call("Page.addScriptToEvaluateOnNewDocument", source=NO_TIMERS_OR_CHANCE)
-        for trailer in trailers:
-            browser.open_trailer(address, trailer, level)
-            tours.append((trailer, browser.evaluate(f"({TAKE_TOUR})({json.dumps(TOUR)})")))
+    browser.call("Page.addScriptToEvaluateOnNewDocument", source=NO_TIMERS_OR_CHANCE)
+    for trailer in trailers:
+        browser.open_trailer(trailer, course)
+        tours.append((trailer, browser.evaluate(f"({TAKE_TOUR})({json.dumps(TOUR)})")))
     return tours
 
 
-def compare(level, tours):
+def compare(course, tours):
     first_with = {}
     compared = set()
     for trailer, stops in tours:
@@ -116,16 +109,14 @@ def compare(level, tours):
 
     # Without this, the test would go on passing once a control had been renamed.
     missed = [TOUR[step] for step in range(1, len(TOUR)) if step not in compared]
-    if set(missed) != (ONLY_ADVANCED if level == "basic" else set()):
-        sys.exit(f"In {level}, the steps after which no two trailers were compared are {missed}.")
+    if set(missed) != (ONLY_ADVANCED if course == "basic" else set()):
+        sys.exit(f"In {course}, the steps after which no two trailers were compared are {missed}.")
 
 
 def main():
-    address = serve_site()
-    for level, size in TRAILER_COUNTS.items():
+    for course, size in TRAILER_COUNTS.items():
         shares = [range(first + 1, size + 1, BROWSER_COUNT) for first in range(BROWSER_COUNT)]
-        with ThreadPoolExecutor() as pool:
-            compare(level, sum(pool.map(functools.partial(take_tours, address, level), shares), []))
+        compare(course, sum(in_browsers(functools.partial(take_tours, course), shares), []))
 
 
 main()

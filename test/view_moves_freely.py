@@ -4,37 +4,32 @@
 Each control has a turn under the first finger of a pinch, under the second, and under a drag. The
 other finger's place, the zoom and the way that the fingers come and go are drawn at random.
 """
+import functools
 import math
 import random
-import sys
-from concurrent.futures import ThreadPoolExecutor
 
-from chromium import open_browser, serve_site
-from hands import Hand, labeled, moved
+import controls
+from controls import labeled
+from hands import Hand, moved
+from runner import check, note_mistake
 
 HANDLES = [".red .body", ".black .body"]
 OTHER_PLACES = [".bulb", ".zoomable-frame", labeled("Zoom out"), ".meter .screen"]
 
-address = serve_site()
-mistakes = []
-
 
 def start(hand):
     """Returns the controls. The fuse is blown and the display blank, so any press would show."""
-    hand.open_trailer(address, 3)
+    hand.open_trailer(3)
     hand.click(labeled("Frame"))
     hand.click(labeled("Ohms"))
-    controls = [labeled(name) for name in hand.labels("#diagram .pressable")]
-    if len(controls) != 41:
-        sys.exit(f"There should be 34 points, 3 switches, 3 connectors and a fuse: {controls}")
-    return controls
+    return controls.pressables(hand)
 
 
 def judge(hand, deed, work, has_moved):
     if not has_moved:
-        mistakes.append(f"{deed} didn't move the view.")
+        note_mistake(f"{deed} didn't move the view.")
     if hand.work() != work:
-        mistakes.append(f"{deed} changed the bench, the notebook or the meter.")
+        note_mistake(f"{deed} changed the bench, the notebook or the meter.")
         start(hand)
     hand.click(labeled("Show all"))
 
@@ -89,26 +84,19 @@ def pan(hand, dice, place):
     judge(hand, f"A drag from {place} with {hand.name}", work, has_followed)
 
 
-def pinch_everywhere(is_first):
-    with open_browser() as browser:
-        hand, dice = Hand(browser, finger_width=24), random.Random(is_first)
-        places = start(hand) + HANDLES + OTHER_PLACES
-        for place in places + HANDLES * 3:
-            pinch(hand, dice, place, is_first, places)
+def pinch_everywhere(browser, is_first):
+    hand, dice = Hand(browser, finger_width=24), random.Random(is_first)
+    places = start(hand) + HANDLES + OTHER_PLACES
+    for place in places + HANDLES * 3:
+        pinch(hand, dice, place, is_first, places)
 
 
-def pan_everywhere():
-    with open_browser() as browser:
-        for finger_width in (24, None):
-            hand, dice = Hand(browser, finger_width), random.Random(2)
-            for place in start(hand) + [".bulb"]:
-                pan(hand, dice, place)
+def pan_everywhere(browser):
+    for finger_width in (24, None):
+        hand, dice = Hand(browser, finger_width), random.Random(2)
+        for place in start(hand) + [".bulb"]:
+            pan(hand, dice, place)
 
 
-with ThreadPoolExecutor() as pool:
-    jobs = [pool.submit(pinch_everywhere, is_first) for is_first in (True, False)]
-    for job in [*jobs, pool.submit(pan_everywhere)]:
-        job.result()
-
-if mistakes:
-    sys.exit("\n".join([*mistakes, f"That's {len(mistakes)} mistakes."]))
+PINCHES = [functools.partial(pinch_everywhere, is_first=is_first) for is_first in (True, False)]
+check(lambda browser, tour: tour(browser), [*PINCHES, pan_everywhere])
