@@ -3,6 +3,7 @@ import ../circuit/readings { Outcome }
 import ../circuit/setup { Setup }
 import ../circuit/wiring { Bulb, Connector, Part, Switch }
 import ./frame { Frame }
+import ./landmarks
 import ./layout
 import ./parts { BulbSymbol, ConnectorSymbol, FuseSymbol, SwitchSymbol, Wire }
 import ./scenery { Fittings, Scenery }
@@ -17,7 +18,7 @@ pub view Diagram(
 ) {
   <Frame is_disabled={is_disabled}>
     <svg
-      id="diagram"
+      id={landmarks.diagram_id}
       viewBox="0 0 {layout.width} {layout.height}"
       role="group"
       aria-label="Wiring diagram"

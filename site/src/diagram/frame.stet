@@ -5,11 +5,12 @@ import extra/gestures { Motion }
 import extra/zoomable { Zoom, Zoomable }
 import extra/zoomable/zoom { Extent }
 import ./gesture
+import ./landmarks { box_of }
 
 const most_zoom = 4.0
 
 // A click or a tap gives a control the focus too, but that focus isn't :focus-visible.
-const keyboard_focus = "#diagram :focus-visible"
+const keyboard_focus = "{landmarks.diagram} :focus-visible"
 
 // How many pixels are kept clear round a control that the keyboard has reached.
 const margin = 12.0
@@ -29,7 +30,7 @@ pub view Frame(is_disabled: Bool, children: view()) {
   }
 
   fn steer(from: Zoom, motion: Motion) {
-    (frame, picture) = (box_of(".zoomable-frame"), box_of(".zoomable-fit"))
+    (frame, picture) = (box_of(landmarks.zoom_frame), box_of(landmarks.unzoomed_picture))
     var moved = from
     moved.follow(
       Motion { ..motion, x: motion.x - frame.x, y: motion.y - frame.y },
@@ -60,8 +61,8 @@ pub view Frame(is_disabled: Bool, children: view()) {
     @steered = @shown
     await next_draw()
     control = page.rect(keyboard_focus) else return
-    (frame, picture) = (box_of(".zoomable-frame"), box_of("#diagram"))
-    buttons = box_of(".zoomable-buttons")
+    (frame, picture) = (box_of(landmarks.zoom_frame), box_of(landmarks.diagram))
+    buttons = box_of(landmarks.zoom_buttons)
 
     // It goes above the zoom buttons, or beside them if the picture can't be moved up that far.
     room_below = picture.y + picture.height - control.y - control.height
@@ -93,7 +94,7 @@ pub view Frame(is_disabled: Bool, children: view()) {
   // Preventing touchstart keeps a probe's drag from becoming a scroll. touch-action would do that
   // only for the whole <svg>, by which the page couldn't then be scrolled.
   <div
-    class="floor"
+    class={landmarks.floor_class}
     class.steered={@steered == @shown}
     on.mount={listen(element)}
     on.focusin={await follow_focus()}
@@ -102,8 +103,6 @@ pub view Frame(is_disabled: Bool, children: view()) {
     <Zoomable label="Trailer" zoom={edit @shown} most={most_zoom} fills={true}>children()</Zoomable>
   </div>
 }
-
-fn box_of(part: Str) -> page.Rect { page.rect(part) else panic("the frame has lost a part") }
 
 // The least that a control has to move to lie between two edges. One that can't goes in the middle.
 fn shift_between(low: F64, high: F64, start: F64, size: F64) -> F64 {

@@ -7,9 +7,11 @@ import page
 import extra/gestures { Motion }
 import ../circuit/wiring { Point }
 import ../state/meter { Probe }
+import ./landmarks
 import ./layout { Spot, spot }
 
-// `press` is left to the browser's own click, and `tip` is in the diagram's units.
+// `press` is left to the browser's own click. So is `scroll_page`, a finger's drag on an unzoomed
+// diagram, which the browser may yet take for a tap if it's short. `tip` is in the diagram's units.
 pub type Intent =
   | elsewhere
   | press
@@ -17,6 +19,7 @@ pub type Intent =
   | pick_up(Probe)
   | carry(probe: Probe, tip: Spot)
   | move_view
+  | scroll_page
 
 pub var intent = Intent.elsewhere
 var pointers = gestures.Pointers.new()
@@ -50,7 +53,9 @@ pub fn move(event: browser.PointerEvent, is_zoomed: Bool) -> Motion? {
   match @intent {
     :pick_up(probe) => carry(probe, layout.tip_at(meter.hookup.point_of(probe)), motion)
     :carry(probe, tip) => carry(probe, tip, motion)
-    :press | :place_black(_) => @intent = if is_zoomed { :move_view } else { :press }
+    :press | :place_black(_) | :scroll_page => {
+      @intent = if is_zoomed { :move_view } else { :scroll_page }
+    }
     :elsewhere | :move_view => {}
   }
 
@@ -66,7 +71,7 @@ pub fn lift(event: browser.PointerEvent) {
 
     // A probe that's let go away from any point springs back.
     :carry(probe, tip) => if layout.point_near(tip) is some(point) { meter.touch(probe, point) }
-    :elsewhere | :press | :move_view => return
+    :elsewhere | :press | :move_view | :scroll_page => return
   }
 
   forget()
@@ -82,13 +87,13 @@ pub fn cancel(event: browser.PointerEvent) {
 pub fn right_click(point: Point) {
   if @pointers.count() == 0 {
     meter.touch(:black, point)
-  } else if @intent == :press {
+  } else if @intent is :press | :scroll_page {
     @intent = :place_black(point)
   }
 }
 
 fn carry(probe: Probe, tip: Spot, motion: Motion) {
-  box = page.rect("#diagram") else return
+  box = page.rect(landmarks.diagram) else return
   scale = layout.width / box.width
   @intent = :carry(probe, spot(tip.x + motion.dx * scale, tip.y + motion.dy * scale))
 }
@@ -96,10 +101,10 @@ fn carry(probe: Probe, tip: Spot, motion: Motion) {
 fn intent_of(event: browser.PointerEvent) -> Intent {
   shape = shape_under(event) else return :elsewhere
   for probe in Probe.all {
-    if shape.matches(".probe.{probe.name} .grip *") { return :pick_up(probe) }
+    if shape.matches(landmarks.on_grip_of(probe)) { return :pick_up(probe) }
   }
 
-  if shape.matches(".floor *") { :press } else { :elsewhere }
+  if shape.matches(landmarks.on_floor) { :press } else { :elsewhere }
 }
 
 // The browser moves a touch toward a nearby button, even if a probe's handle is right under it. On
@@ -108,7 +113,7 @@ fn shape_under(event: browser.PointerEvent) -> Element? {
   if event.pointer_type != "mouse" {
     for aside in [0.0, -2.0, 2.0] {
       shape = document.element_from_point(event.client_x + aside, event.client_y) else continue
-      if shape.matches(".pressable *, .grip *") { return shape }
+      if shape.matches(landmarks.on_pressable_or_grip) { return shape }
     }
   }
 

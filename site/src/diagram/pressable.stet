@@ -1,3 +1,5 @@
+import ./landmarks
+
 // A part of the diagram that works as a button, for the pointer and for the keyboard. A key that's
 // held is one press. So is a double click, except on a toggle, where it means off and on again.
 pub view Pressable(is_disabled: Bool, is_toggle: Bool = false, on.press, children: view(), ...g) {
@@ -11,7 +13,7 @@ pub view Pressable(is_disabled: Bool, is_toggle: Bool = false, on.press, childre
   }
 
   <g
-    class="pressable"
+    class={landmarks.pressable_class}
     role="button"
     tabindex={if is_disabled { -1 } else { 0 }}
     aria-disabled={is_disabled}

@@ -2,6 +2,7 @@
 import ../circuit/wiring { Point }
 import ../state/meter { Hookup, Probe }
 import ./gesture
+import ./landmarks
 import ./layout { Spot, spot, spot_of }
 import ./pressable { Pressable }
 
@@ -42,7 +43,7 @@ view DraggableProbe(probe: Probe, point: Point?, is_disabled: Bool) {
   live tip = @carried else layout.tip_at(point)
 
   <g
-    class="probe {probe.name}"
+    class="{landmarks.probe_class} {probe.name}"
     class.held={@carried is not none}
     class.fixed={is_disabled}
     aria-hidden="true"
@@ -52,7 +53,7 @@ view DraggableProbe(probe: Probe, point: Point?, is_disabled: Bool) {
     if @carried is not none and layout.point_near(@tip) is some(target) {
       <circle class="landing" cx={spot_of(target).x} cy={spot_of(target).y} r="18"/>
     }
-    <g class="grip" transform="translate({@tip.x} {@tip.y}) rotate(15)">
+    <g class={landmarks.grip_class} transform="translate({@tip.x} {@tip.y}) rotate(15)">
       <path class="needle" d="M0 0 V26"/>
       <path class="body" d="M-4 22 h8 l2 10 h6 v5 h-5 v40 l-3 9 h-8 l-3 -9 v-40 h-5 v-5 h6 Z"/>
     </g>
