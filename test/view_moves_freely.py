@@ -97,6 +97,11 @@ def pan_everywhere(browser):
         for place in start(hand) + [".bulb"]:
             pan(hand, dice, place)
 
+        # Zoomable hears a press on a disabled control, as these are while he names the fault.
+        hand.click_button("Name the fault")
+        for name in ("Tail switch", "Trailer connector"):
+            pan(hand, dice, labeled(name))
+
 
 PINCHES = [functools.partial(pinch_everywhere, is_first=is_first) for is_first in (True, False)]
 check(lambda browser, tour: tour(browser), [*PINCHES, pan_everywhere])

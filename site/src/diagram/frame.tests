@@ -116,3 +116,31 @@ test "a finger that isn't on a probe still scrolls the page" {
   tab.finger_up()
   expect tab.bounding_box(css("#diagram")).y < top - 50.0
 }
+
+test "pans from a control or the bare diagram go all the way, and quick ones don't zoom" {
+  tab = open_trailer(:basic, 1, screen: phone)
+  tab.tap("Zoom in")
+  wait(1s)
+  for is_bare in [false, true, true] {
+    start = if is_bare { spot(100, 30) } else { middle_of(tab, "Junction, brown") }
+    before = tab.bounding_box(css("#diagram"))
+    put_finger(tab, 1, start)
+    slide_finger(tab, 1, start, 40, 0)
+    tab.finger_up()
+    after = tab.bounding_box(css("#diagram"))
+    expect (after.x - before.x - 40.0).abs() < 1.0 and (after.width - before.width).abs() < 0.01
+  }
+}
+
+test "the diagram doesn't glide after a pan, but does again for a button or a key" {
+  tab = open_trailer(:basic, 1, screen: phone)
+  tab.tap("Zoom in")
+  wait(1s)
+  start = middle_of(tab, "Junction, brown")
+  put_finger(tab, 1, start)
+  slide_finger(tab, 1, start, 60, 0)
+  tab.finger_up()
+  expect tab.count(css(".floor.steered")) == 1
+  if each(false, true) { tab.tap("Zoom in") } else { tab.press_in(css(".zoomable-frame"), "0") }
+  expect tab.count(css(".floor.steered")) == 0
+}

@@ -7,17 +7,11 @@ pub view Pressable(is_disabled: Bool, is_toggle: Bool = false, on.press, childre
     if not is_disabled and not is_repeat { on.press() }
   }
 
-  // The diagram's frame would take two quick presses as a wish to zoom in.
-  fn keep_from_zooming(event: PointerEvent) {
-    if not is_disabled { event.stop_propagation() }
-  }
-
   <g
     class={landmarks.pressable_class}
     role="button"
     tabindex={if is_disabled { -1 } else { 0 }}
     aria-disabled={is_disabled}
-    on.pointerdown={keep_from_zooming(event)}
     on.click={press(event.click_count > 1 and not is_toggle)}
     on.keydown.enter.prevent={press(event.repeat)}
     on.keydown.space.prevent={press(event.repeat)}
