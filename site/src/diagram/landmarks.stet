@@ -10,10 +10,10 @@ pub const probe_class = "probe"
 pub const grip_class = "grip"
 
 pub const diagram = "#{diagram_id}"
+pub const enabled_pressable = ".{pressable_class}[aria-disabled=false]"
 
 // These match the shapes inside a part, since it's a shape that a pointer lands on.
 pub const on_floor = ".{floor_class} *"
-pub const on_enabled_pressable = ".{pressable_class}[aria-disabled=false] *"
 pub const on_pressable_or_grip = ".{pressable_class} *, .{grip_class} *"
 
 pub fn on_grip_of(probe: Probe) -> Text { ".{probe_class}.{probe.name} .{grip_class} *" }

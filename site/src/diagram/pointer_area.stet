@@ -70,5 +70,5 @@ pub view PointerArea(is_disabled: Bool, edit viewport: Viewport, children: view(
 }
 
 fn is_on_enabled_control(event: browser.PointerEvent) -> Bool {
-  event.target?.as<Element>() is some(shape) and shape.matches(landmarks.on_enabled_pressable)
+  event.target?.as<Element>()?.closest(landmarks.enabled_pressable) is not none
 }
